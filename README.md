@@ -1,0 +1,2 @@
+# splitter
+Cuts one nested record into linked pieces under a size limit.

@@ -1,0 +1,3 @@
+// Cuts one nested record into linked pieces under a size limit.
+
+pub module
