@@ -1,0 +1,99 @@
+// What a piece's body looks like. It's the JSON of a part of the record, in which an object whose
+// first name starts with one "$" is a marker:
+//
+//   {"$link":ID}   The value that piece ID holds.
+//
+// A name of the record's own that starts with "$" is written with a second one.
+
+import json { Tree }
+import ./piece { Id, Piece, ReadError }
+
+// Markers make a body up to three times as deep as its record, which `rules.max_depth` limits.
+const max_nesting = 4096
+
+// A body, or a part of one, as it was read.
+pub type Node = scalar(Tree) | list(List<Node>) | object(List<(Text, Node)>) | link(Id)
+
+// Appends a value that has no links in it.
+pub fn write(edit out: Text, value: Tree) {
+  match value {
+    :list(items) => {
+      out.push('[')
+      for at, item in items {
+        if at > 0 { out.push(',') }
+        write(edit out, item)
+      }
+
+      out.push(']')
+    }
+    :object(fields) => {
+      out.push('\{')
+      for at, name in fields.names {
+        if at > 0 { out.push(',') }
+        write_name(edit out, name)
+        write(edit out, fields.values[at])
+      }
+
+      out.push('}')
+    }
+    else => value.write_json(edit out)
+  }
+}
+
+// Appends a member's name and its colon.
+pub fn write_name(edit out: Text, name: Str) {
+  json.quote_into(edit out, escape(name))
+  out.push(':')
+}
+
+pub fn link(id: Id) -> Text { json.object().put("$link", id).finish() }
+
+fn escape(name: Str) -> Text {
+  claim not is_marker(result) and unescape(result) == name
+
+  if name.starts_with("$") { "$" + name } else { name }
+}
+
+fn unescape(name: Str) -> Str { name.strip_prefix("$") else name }
+
+fn is_marker(name: Str) -> Bool { name.starts_with("$") and not name.starts_with("$$") }
+
+pub fn decode(piece: Piece) -> Node fails ReadError {
+  {
+    document = json.parse_with(piece.body, json.Options { max_depth: max_nesting })
+    decode_node(document.root())
+  } catch _ {
+    fail :malformed
+  }
+}
+
+fn decode_node(source: json.Node) -> Node {
+  max_depth max_nesting
+
+  match source.value() {
+    :list(_) => :list(decode_list(source))
+    :object(_) => decode_object(source)
+    else => :scalar(source.tree())
+  }
+}
+
+fn decode_list(source: json.Node) -> List<Node> { source.items().map(item => decode_node(item)) }
+
+fn decode_object(source: json.Node) -> Node {
+  var members = List<(Text, Node)>()
+  for member in source.entries() {
+    if is_marker(member.name) { return decode_marker(member.name, source) }
+    members.push((unescape(member.name), decode_node(member.value)))
+  }
+
+  :object(members)
+}
+
+fn decode_marker(name: Str, source: json.Node) -> Node {
+  match name {
+    "$link" => :link(decode_id(source.at(name)))
+    else => fail ReadError.malformed
+  }
+}
+
+fn decode_id(source: json.Node) -> Id { Id.of(source.text()) else fail ReadError.malformed }
