@@ -9,7 +9,7 @@ import json { Tree }
 import ./piece { Id, Piece, ReadError }
 
 // Markers make a body up to three times as deep as its record, which `rules.max_depth` limits.
-const max_nesting = 4096
+const max_nesting = 999
 
 // A body, or a part of one, as it was read.
 pub type Node = scalar(Tree) | list(List<Node>) | object(List<(Text, Node)>) | link(Id)

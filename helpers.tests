@@ -1,0 +1,15 @@
+import json { Tree }
+import ./splitter { Rules, Split }
+
+pub fn parse(source: Str) -> Tree {
+  json.parse_with(source, json.Options { max_depth: 1000 }).tree()
+}
+
+pub fn split_json(source: Str, limit: Int) -> Split {
+  splitter.split(parse(source), Rules { limit })
+}
+
+// The record's JSON, as it's read back from the pieces.
+pub fn restored(split: Split) -> Text {
+  splitter.reassemble(split.root, id => split.body(id)).json()
+}

@@ -1,0 +1,46 @@
+// What a caller asks of a split, and the ways in which one is refused.
+
+import json { Tree }
+
+// How many levels of lists and objects a record may have. Splitting and reading recurse, so the
+// limit comes from the stack.
+pub const max_depth = 256
+
+pub data Rules {
+  // The most that `measure` may return for a piece.
+  limit: Int,
+  // The size that the store would count for a piece with this body. It's also asked about
+  // candidates, which are always valid JSON and may be as large as the record.
+  measure: fn(Str) -> Int = byte_size,
+}
+
+// Each path is a JSON Pointer into the record.
+pub type Refusal =
+  // What's here can't be cut any further, and is over the limit.
+  | too_large(path: Text)
+  // The record is nested more than `max_depth` levels deep.
+  | too_deep
+
+pub Refusal is Shown {
+  fn text(self) -> Text {
+    match self {
+      :too_large(path) => "the value at {json.quote(path)} can't be cut to fit the limit"
+      :too_deep => "the record is nested more than {max_depth} levels deep"
+    }
+  }
+}
+
+fn byte_size(body: Str) -> Int { body.size }
+
+// A body that's too long for the JSON parser could never be read back, whatever the limit is.
+pub fn Rules.fits(self, body: Str) -> Bool {
+  body.size <= json.max_size and @measure(body) <= @limit
+}
+
+pub fn nests_within(value: Tree, levels: Int) -> Bool {
+  match value {
+    :list(items) => levels > 0 and items.all(item => nests_within(item, levels - 1))
+    :object(fields) => levels > 0 and fields.values.all(inner => nests_within(inner, levels - 1))
+    else => true
+  }
+}
