@@ -13,3 +13,8 @@ pub fn split_json(source: Str, limit: Int) -> Split {
 pub fn restored(split: Split) -> Text {
   splitter.reassemble(split.root, id => split.body(id)).json()
 }
+
+// A JSON string of this many bytes, counting its quotes.
+pub fn filler(letter: Str, size: Size) -> Text { json.quote(letter.repeat(size - 2)) }
+
+pub fn bodies(split: Split) -> List<Text> { split.pieces.map((_, piece) => piece.body) }

@@ -3,9 +3,8 @@
 pub module
 
 import json { Tree }
-import ./internal/format
+import ./internal/cutter
 import ./internal/piece
-import ./internal/pile { Pile }
 import ./internal/reader { Reader }
 import ./internal/rules { max_depth, nests_within }
 
@@ -29,11 +28,8 @@ pub fn split(record: Tree, rules: Rules) -> Split fails Refusal {
   }
 
   if not nests_within(record, max_depth) { fail :too_deep }
-  var body = "", pile = Pile(rules)
-  format.write(edit body, record)
-  root = Piece(body)
-  if not pile.add(root) { fail :too_large("") }
-  Split { root: root.id, pieces: pile.pieces }
+  (root, pile) = cutter.cut_record(record, rules)
+  Split { root, pieces: pile.pieces }
 }
 
 // Returns the body of one of this version's pieces.

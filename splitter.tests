@@ -1,4 +1,4 @@
-import ./helpers { parse, restored, split_json }
+import ./helpers { bodies, filler, parse, restored, split_json }
 
 test "a record that fits is one piece, and one byte less is too little" {
   record = `{"z":1.50,"a":[true,null,-0,1e999]}`
@@ -37,4 +37,56 @@ fn offline_store(_id: Id) -> Text? { fail Offline {} }
 
 test "a store's own failure reaches the caller" {
   expect reassemble(split_json("1", 9).root, id => offline_store(id)) fails Offline {}
+}
+
+test "the largest member moves out, and the others stay" {
+  record = `{"id":7,"photo":` + filler("p", 700) + `,"notes":` + filler("n", 400) + "}"
+  cut = split_json(record, 1000)
+  [photo, root] = bodies(cut) else panic("expected two pieces")
+  expect photo == filler("p", 700)
+  expect root == record.replace(photo, `{"$link":"` + cut.pieces.keys()[0] + `"}`)
+  expect restored(cut) == record
+}
+
+test "a link's own size counts" {
+  // With `a` replaced by a link of 76 bytes, the root has 387.
+  record = `{"a":` + filler("a", 350) + `,"b":` + filler("b", 300) + "}"
+  expect split_json(record, 387).pieces.size == 2
+  expect split_json(record, 386).pieces.size == 3
+}
+
+test "a refusal says where the trouble is" {
+  expect split_json(`{"a/b":{"~":` + "9".repeat(500) + "}}", 400) fails Refusal.too_large(
+    "/a~1b/~0"
+  )
+}
+
+test "equal parts share a piece, which is fetched once" {
+  record = `{"a":` + filler("x", 990) + `,"b":` + filler("x", 990) + "}"
+  cut = split_json(record, 1000)
+  var fetched = List<Id>()
+  read_back = reassemble(cut.root, id => {
+    fetched.push(id)
+    cut.body(id)
+  })
+
+  expect read_back.json() == record and cut.pieces.size == 2 and fetched.size == 2
+}
+
+test "a piece that's missing, or left from the version before, is reported" {
+  before = split_json(`{"id":7,"photo":` + filler("a", 990) + "}", 1000)
+  after = split_json(`{"id":7,"photo":` + filler("b", 990) + "}", 1000)
+  at = each(0, 1)
+  lost = after.pieces.keys()[at]
+  expect reassemble(after.root, id => if id == lost {
+    none
+  } else {
+    after.body(id)
+  }) fails ReadError.missing(lost)
+
+  expect reassemble(after.root, id => if id == lost {
+    bodies(before)[at]
+  } else {
+    after.body(id)
+  }) fails ReadError.mismatched(lost)
 }

@@ -41,9 +41,21 @@ pub fn write(edit out: Text, value: Tree) {
 }
 
 // Appends a member's name and its colon.
-pub fn write_name(edit out: Text, name: Str) {
+fn write_name(edit out: Text, name: Str) {
   json.quote_into(edit out, escape(name))
   out.push(':')
+}
+
+// Returns an object whose values have already been written.
+pub fn object(names: [Text], values: [Text]) -> Text {
+  var out = "\{"
+  for at, name in names {
+    if at > 0 { out.push(',') }
+    write_name(edit out, name)
+    out.add(values[at])
+  }
+
+  out + "}"
 }
 
 pub fn link(id: Id) -> Text { json.object().put("$link", id).finish() }

@@ -1,0 +1,95 @@
+// Chooses what to move out of a record. It works from the top down, and only looks inside a value
+// that's over the limit, so whatever fits stays in one piece.
+
+import json { Tree }
+import ./format
+import ./piece { Id, Piece }
+import ./pile { Pile }
+import ./pointer
+import ./rules { Refusal, Rules }
+
+type Cutter { pile: Pile }
+
+// Returns the root's id, and all of the pieces.
+pub fn cut_record(record: Tree, rules: Rules) -> (Id, Pile) fails Refusal {
+  var cutter = Cutter { pile: Pile(rules) }
+  root = cutter.store(cutter.cut(record, ""), "")
+  (root, cutter.pile)
+}
+
+// Moves parts of a value out until the rest would fit in a piece of its own, and returns the rest.
+fn Cutter.cut(edit self, value: Tree, path: Str) -> Text fails Refusal {
+  if @whole(value) is some(whole) { return whole }
+
+  match value {
+    :object(fields) => @cut_object(fields, path)
+    else => fail :too_large(path)
+  }
+}
+
+// Returns the value uncut, if it fits.
+fn Cutter.whole(self, value: Tree) -> Text? {
+  var text = ""
+  format.write(edit text, value)
+  if @fits(text) { text } else { none }
+}
+
+fn Cutter.cut_object(edit self, fields: json.Fields, path: Str) -> Text fails Refusal {
+  var values = List<Text>()
+  for at, name in fields.names {
+    values.push(@cut(fields.values[at], pointer.child(path, name)))
+  }
+
+  moved = @members_to_move(fields.names, values) else fail :too_large(path)
+  for at in moved { values[at] = @move_out(values[at], path) }
+  format.object(fields.names, values)
+}
+
+// Returns the positions of the members that have to be replaced by links, which are the largest.
+// Returns none if moving every large member isn't enough.
+fn Cutter.members_to_move(self, names: [Text], values: [Text]) -> List<Int>? {
+  var large = List<Int>(), remaining = List<Text>()
+  for at, value in values {
+    if @is_large(value) {
+      large.push(at)
+      remaining.push(format.link(Piece(value).id))
+    } else {
+      remaining.push(value)
+    }
+  }
+
+  if not @fits(format.object(names, remaining)) { return none }
+
+  // An object may have thousands of large members, but room for few. So it takes less measuring to
+  // bring them back one by one than to move them out one by one.
+  large.sort_by_int(at => @size(values[at]))
+  for count, at in large {
+    remaining[at] = values[at]
+    if not @fits(format.object(names, remaining)) { return copy large[count..] }
+  }
+
+  []
+}
+
+// Whether a value deserves a piece to itself. It has to fill a quarter of one, and be larger than
+// the link that would replace it.
+fn Cutter.is_large(self, value: Str) -> Bool {
+  size = @size(value)
+  size > @pile.rules.limit / 4 and size > @size(format.link(Piece(value).id))
+}
+
+// Gives a value a piece to itself, and returns the link that replaces it.
+fn Cutter.move_out(edit self, value: Str, path: Str) -> Text fails Refusal {
+  format.link(@store(value, path))
+}
+
+fn Cutter.store(edit self, body: Str, path: Str) -> Id fails Refusal {
+  piece = Piece(body)
+  id = piece.id
+  if not @pile.add(piece) { fail :too_large(path) }
+  id
+}
+
+fn Cutter.fits(self, body: Str) -> Bool { @pile.rules.fits(body) }
+
+fn Cutter.size(self, body: Str) -> Int { @pile.rules.measure(body) }
