@@ -1,0 +1,99 @@
+// Divides a sequence into runs that each fit in a piece.
+//
+// Filling every run to the brim would move all the later cuts whenever an entry was inserted. So
+// each gap between entries gets a rank from the entries just before it, and a run ends at the gap
+// with the highest rank in the second half of what would fit. An edit seldom changes which gap that
+// is, and if it does, the cuts soon fall into step again. Runs are about three quarters full.
+
+import xxh
+
+// Entries of text, end to end. `starts` has where each one starts, and then where the text ends.
+pub type Sequence { text: Text, starts: List<Size> } where starts.size > 0
+
+// The entries from..to.
+pub data Run { from: Size, to: Size }
+
+// A gap's rank depends on at least this many bytes, so that short entries give varied ranks.
+const context_bytes = 32
+
+// An entry's share in later ranks loses three bits at each gap, so after this many it's gone.
+const context_entries = 22
+
+pub fn Sequence.new() -> Sequence { Sequence { text: "", starts: [0] } }
+
+pub fn Sequence.push(edit self, entry: Str) {
+  @text.add(entry)
+  @starts.push(@text.size)
+}
+
+pub fn Sequence.size(self) -> Size { @starts.size - 1 }
+
+pub fn Sequence.text_of(self, run: Run) -> Str { @text[@starts[run.from]..@starts[run.to]] }
+
+// `fits` needn't be monotonic, as a compressed size isn't. A lone entry is a run whether or not it
+// fits.
+pub fn Sequence.divide(self, fits: fn(Run) -> Bool) -> List<Run> {
+  // Every entry is in exactly one run, and they stay in order.
+  claim covers(result, @size())
+
+  var runs = List<Run>(), from = 0
+  while from < @size() {
+    invariant covers(runs, from) and from <= @size()
+
+    longest = longest_run(from, @size(), fits)
+    stable = if longest.to == @size() { longest } else { @shortened(longest) }
+    run = if stable == longest or fits(stable) { stable } else { longest }
+    runs.push(run)
+    from = run.to
+  }
+
+  runs
+}
+
+// The run doubles until it's too long, so that no candidate is much larger than a piece.
+fn longest_run(from: Size, end: Size, fits: fn(Run) -> Bool) -> Run {
+  require from < end
+
+  claim result.from == from and from < result.to <= end
+
+  var good = from + 1, bad = end + 1
+  while bad - good > 1 {
+    to = if bad > end { min(good + (good - from), end) } else { good + (bad - good) / 2 }
+    if fits(Run { from, to }) { good = to } else { bad = to }
+  }
+
+  Run { from, to: good }
+}
+
+// Shortens a run to end at its best gap. The gap just before its middle counts too, so that even a
+// run of two has a choice. The last of equals wins.
+fn Sequence.shortened(self, run: Run) -> Run {
+  require run.from < run.to <= @size()
+
+  claim result.from == run.from and run.from < result.to <= run.to
+
+  middle = (@starts[run.from] + @starts[run.to]) / 2
+  earliest = max(@starts.partition_point(start => start <= middle) - 1, run.from + 1)
+  var best = run.to, best_rank: u64 = 0, rank: u64 = 0
+  for gap in max(earliest - context_entries, 1)..=run.to {
+    // Earlier entries have a small say, to break ties in a list of a few repeated values.
+    rank = @hash_before(gap) / 2 + rank / 8
+    if gap >= earliest and rank >= best_rank {
+      best = gap
+      best_rank = rank
+    }
+  }
+
+  Run { from: run.from, to: best }
+}
+
+fn Sequence.hash_before(self, gap: Size) -> u64 {
+  end = @starts[gap]
+  xxh.xxh64(@text.bytes[min(@starts[gap - 1], max(end - context_bytes, 0))..end])
+}
+
+spec fn covers(runs: [Run], count: Int) -> Bool {
+  (every at, run in runs {
+    run.from < run.to and run.from == if at == 0 { 0 } else { runs[at - 1].to }
+  }) and count == if runs.size == 0 { 0 } else { runs[runs.size - 1].to }
+}
