@@ -18,3 +18,6 @@ pub fn restored(split: Split) -> Text {
 pub fn filler(letter: Str, size: Size) -> Text { json.quote(letter.repeat(size - 2)) }
 
 pub fn bodies(split: Split) -> List<Text> { split.pieces.map((_, piece) => piece.body) }
+
+// The JSON list of the numbers from 0 up to `count`.
+pub fn numbers(count: Size) -> Text { "[" + List.filled_by(count, at => "{at}").join(",") + "]" }

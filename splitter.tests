@@ -1,4 +1,4 @@
-import ./helpers { bodies, filler, parse, restored, split_json }
+import ./helpers { bodies, filler, numbers, parse, restored, split_json }
 
 test "a record that fits is one piece, and one byte less is too little" {
   record = `{"z":1.50,"a":[true,null,-0,1e999]}`
@@ -89,4 +89,36 @@ test "a piece that's missing, or left from the version before, is reported" {
   } else {
     after.body(id)
   }) fails ReadError.mismatched(lost)
+}
+
+test "a long list is cut into ranges, and so is the list of their links" {
+  limit = each(200, 300, 1000, 5000)
+  cut = split_json(numbers(2000), limit)
+  expect bodies(cut).all(body => body.size <= limit)
+  expect restored(cut) == numbers(2000)
+}
+
+test "an item that only fits by itself is linked" {
+  record = "[1," + filler("x", each(499, 500)) + ",2]"
+  cut = split_json(record, 500)
+  expect cut.pieces.size == 2 and restored(cut) == record
+}
+
+test "items that are smaller than their link stay where they are" {
+  record = "[1," + filler("a", 498) + ",2," + filler("b", 498) + ",3]"
+  cut = split_json(record, 500)
+  expect cut.pieces.size == 3 and restored(cut) == record
+}
+
+test "a limit with no room for two links is refused" {
+  expect split_json(`{"list":` + numbers(200) + "}", each(50, 150)) fails Refusal.no_room_for_links(
+    "/list"
+  )
+}
+
+fn blocks(body: Str) -> Int { body.size.ceil_div(512) }
+
+test "a measure may count whole blocks" {
+  cut = split(parse(numbers(1000)), Rules { limit: 1, measure: blocks })
+  expect bodies(cut).all(body => body.size <= 512) and restored(cut) == numbers(1000)
 }

@@ -7,8 +7,12 @@ import ./piece { Id, Piece }
 import ./pile { Pile }
 import ./pointer
 import ./rules { Refusal, Rules }
+import ./runs { Run, Sequence }
 
 type Cutter { pile: Pile }
+
+// An item of a list that's being cut, or the link to a range of `count` items.
+data Entry { text: Text, count: Size = 1, is_range: Bool = false }
 
 // Returns the root's id, and all of the pieces.
 pub fn cut_record(record: Tree, rules: Rules) -> (Id, Pile) fails Refusal {
@@ -22,6 +26,7 @@ fn Cutter.cut(edit self, value: Tree, path: Str) -> Text fails Refusal {
   if @whole(value) is some(whole) { return whole }
 
   match value {
+    :list(items) => @cut_list(items, path)
     :object(fields) => @cut_object(fields, path)
     else => fail :too_large(path)
   }
@@ -33,6 +38,56 @@ fn Cutter.whole(self, value: Tree) -> Text? {
   format.write(edit text, value)
   if @fits(text) { text } else { none }
 }
+
+fn Cutter.cut_list(edit self, items: [Tree], path: Str) -> Text fails Refusal {
+  var entries = List<Entry>()
+  for at, item in items {
+    var text = @cut(item, pointer.child(path, "{at}"))
+    if not @fits("[{text}]") { text = @move_out(text, path) }
+    entries.push(Entry { text })
+  }
+
+  @pack(entries, path)
+}
+
+// Moves ranges of entries out, and then ranges of their links, until the list of what's left fits.
+fn Cutter.pack(edit self, take entries: List<Entry>, path: Str) -> Text fails Refusal {
+  loop {
+    var sequence = Sequence()
+    for entry in entries { sequence.push("{entry.text},") }
+    all = list_of(sequence, Run { from: 0, to: entries.size })
+    if @fits(all) { return all }
+
+    var remaining = List<Entry>(), has_moved_any = false
+    for run in sequence.divide(run => @fits(list_of(sequence, run))) {
+      inside = entries[run.from..run.to]
+      if @move_range(inside, list_of(sequence, run), path) is some(link) {
+        remaining.push(link)
+        has_moved_any = true
+      } else {
+        remaining.extend(inside)
+      }
+    }
+
+    // A move leaves fewer entries, or fewer that aren't ranges, so the loop ends.
+    if not has_moved_any { fail :no_room_for_links(path) }
+    entries = remaining
+  }
+}
+
+// Gives these entries a piece and returns its link, unless that would save nothing.
+fn Cutter.move_range(edit self, entries: [Entry], body: Str, path: Str) -> Entry? fails Refusal {
+  if entries is [only] and only.is_range { return none }
+  count = entries.sum(entry => entry.count)
+  text = format.range(Piece(body).id, count)
+  if not @is_smaller("[{text}]", body) { return none }
+
+  _ = @store(body, path)
+  Entry { text, count, is_range: true }
+}
+
+// Each entry in the sequence ends with a comma.
+fn list_of(sequence: Sequence, run: Run) -> Text { "[{sequence.text_of(run).trim_suffix(",")}]" }
 
 fn Cutter.cut_object(edit self, fields: json.Fields, path: Str) -> Text fails Refusal {
   var values = List<Text>()
@@ -74,9 +129,11 @@ fn Cutter.members_to_move(self, names: [Text], values: [Text]) -> List<Int>? {
 // Whether a value deserves a piece to itself. It has to fill a quarter of one, and be larger than
 // the link that would replace it.
 fn Cutter.is_large(self, value: Str) -> Bool {
-  size = @size(value)
-  size > @pile.rules.limit / 4 and size > @size(format.link(Piece(value).id))
+  @size(value) > @pile.rules.limit / 4 and @is_smaller(format.link(Piece(value).id), value)
 }
+
+// Bytes break a tie, or a measure in whole blocks would never see what a link saves.
+fn Cutter.is_smaller(self, a: Str, b: Str) -> Bool { (@size(a), a.size) < (@size(b), b.size) }
 
 // Gives a value a piece to itself, and returns the link that replaces it.
 fn Cutter.move_out(edit self, value: Str, path: Str) -> Text fails Refusal {

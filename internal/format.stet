@@ -1,7 +1,10 @@
 // What a piece's body looks like. It's the JSON of a part of the record, in which an object whose
 // first name starts with one "$" is a marker:
 //
-//   {"$link":ID}   The value that piece ID holds.
+//   {"$link":ID}
+//     The value that piece ID holds.
+//   {"$range":ID,"count":N}
+//     Only in a list. The N items of the list that piece ID holds, which may have ranges too.
 //
 // A name of the record's own that starts with "$" is written with a second one.
 
@@ -12,7 +15,14 @@ import ./piece { Id, Piece, ReadError }
 const max_nesting = 999
 
 // A body, or a part of one, as it was read.
-pub type Node = scalar(Tree) | list(List<Node>) | object(List<(Text, Node)>) | link(Id)
+pub type Node =
+  | scalar(Tree)
+  | list(List<Node>)
+  | object(List<(Text, Node)>)
+  | link(Id)
+  | range(Range)
+
+pub data Range { id: Id, count: Size }
 
 // Appends a value that has no links in it.
 pub fn write(edit out: Text, value: Tree) {
@@ -60,6 +70,10 @@ pub fn object(names: [Text], values: [Text]) -> Text {
 
 pub fn link(id: Id) -> Text { json.object().put("$link", id).finish() }
 
+pub fn range(id: Id, count: Size) -> Text {
+  json.object().put("$range", id).put("count", count).finish()
+}
+
 fn escape(name: Str) -> Text {
   claim not is_marker(result) and unescape(result) == name
 
@@ -104,8 +118,12 @@ fn decode_object(source: json.Node) -> Node {
 fn decode_marker(name: Str, source: json.Node) -> Node {
   match name {
     "$link" => :link(decode_id(source.at(name)))
+    "$range" =>
+      :range(Range { id: decode_id(source.at(name)), count: decode_size(source.at("count")) })
     else => fail ReadError.malformed
   }
 }
 
 fn decode_id(source: json.Node) -> Id { Id.of(source.text()) else fail ReadError.malformed }
+
+fn decode_size(source: json.Node) -> Size { Size.of(source.int()) else fail ReadError.malformed }

@@ -1,7 +1,7 @@
 // Follows links to read a stored record. Every body that a store returns goes through `open`.
 
 import json { Tree }
-import ./format { Node }
+import ./format { Node, Range }
 import ./piece { Id, ReadError }
 
 // Remembers the pieces that it has opened, so that each is fetched once.
@@ -19,6 +19,17 @@ fn Reader.open<E>(edit self, id: Id, fetch: fn(Id) -> Text? fails E) -> Frozen<N
   node
 }
 
+// Returns a range's entries, which have to stand for as many items as its link says.
+fn Reader.open_range<E>(edit self, range: Range, fetch: fn(Id) -> Text? fails E) -> List<Node> {
+  :list(entries) = @open(range.id, fetch).value else fail ReadError.malformed
+  if entries.sum(entry => i128(item_count(entry))) != range.count { fail ReadError.malformed }
+  entries
+}
+
+fn item_count(entry: Node) -> Size {
+  if entry is :range(range) { range.count } else { 1 }
+}
+
 // Returns the value that a node stands for, with all of its links followed.
 pub fn Reader.expand<E>(edit self, node: Node, fetch: fn(Id) -> Text? fails E) -> Tree {
   max_depth max_steps
@@ -26,8 +37,28 @@ pub fn Reader.expand<E>(edit self, node: Node, fetch: fn(Id) -> Text? fails E) -
   match node {
     :scalar(value) => value
     :link(id) => @expand(@open(id, fetch).value, fetch)
-    :list(items) => :list(items.map(item => @expand(item, fetch)))
+    :list(entries) => :list(@expand_items(entries, fetch))
+    :range(_) => fail ReadError.malformed
     :object(members) =>
       json.from_members(members.map(((name, value)) => (name[..], @expand(value, fetch))))
   }
+}
+
+fn Reader.expand_items<E>(
+  edit self,
+  entries: [Node],
+  fetch: fn(Id) -> Text? fails E,
+) -> List<Tree> {
+  max_depth max_steps
+
+  var items = List<Tree>()
+  for entry in entries {
+    if entry is :range(range) {
+      items.append(@expand_items(@open_range(range, fetch), fetch))
+    } else {
+      items.push(@expand(entry, fetch))
+    }
+  }
+
+  items
 }

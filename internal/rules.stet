@@ -18,6 +18,8 @@ pub data Rules {
 pub type Refusal =
   // What's here can't be cut any further, and is over the limit.
   | too_large(path: Text)
+  // What's here has to be cut, but the limit is too small for the links that would join it up.
+  | no_room_for_links(path: Text)
   // The record is nested more than `max_depth` levels deep.
   | too_deep
 
@@ -25,6 +27,7 @@ pub Refusal is Shown {
   fn text(self) -> Text {
     match self {
       :too_large(path) => "the value at {json.quote(path)} can't be cut to fit the limit"
+      :no_room_for_links(path) => "the limit is too small for the links at {json.quote(path)}"
       :too_deep => "the record is nested more than {max_depth} levels deep"
     }
   }
