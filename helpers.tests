@@ -21,3 +21,8 @@ pub fn bodies(split: Split) -> List<Text> { split.pieces.map((_, piece) => piece
 
 // The JSON list of the numbers from 0 up to `count`.
 pub fn numbers(count: Size) -> Text { "[" + List.filled_by(count, at => "{at}").join(",") + "]" }
+
+// A JSON object with these names, whose values are their positions.
+pub fn object_of(names: [Text]) -> Text {
+  json.from_members(List.filled_by(names.size, at => (names[at][..], json.from_int(at)))).json()
+}

@@ -1,4 +1,4 @@
-import ./helpers { bodies, filler, numbers, parse, restored, split_json }
+import ./helpers { bodies, filler, numbers, object_of, parse, restored, split_json }
 
 test "a record that fits is one piece, and one byte less is too little" {
   record = `{"z":1.50,"a":[true,null,-0,1e999]}`
@@ -121,4 +121,26 @@ fn blocks(body: Str) -> Int { body.size.ceil_div(512) }
 test "a measure may count whole blocks" {
   cut = split(parse(numbers(1000)), Rules { limit: 1, measure: blocks })
   expect bodies(cut).all(body => body.size <= 512) and restored(cut) == numbers(1000)
+}
+
+test "a wide object is cut into ranges, and keeps its order" {
+  limit = each(300, 1000)
+  record = object_of(List.filled_by(500, at => "$é{at * 37 % 500}"))
+  cut = split_json(record, limit)
+  expect bodies(cut).all(body => body.size <= limit)
+  expect restored(cut) == record
+}
+
+test "a sorted object's names are stored once" {
+  record = object_of(List.filled_by(200, at => "name {at.zero_pad(3)}!"))
+  cut = split_json(record, 1000)
+  expect bodies(cut).sum(body => body.count("!")) == 200 and restored(cut) == record
+}
+
+test "long names stay out of links, but a name is never cut" {
+  record = object_of(List.filled_by(20, at => "{at}".pad_end(380)))
+  expect restored(split_json(record, 400)) == record
+
+  name = "n".repeat(400)
+  expect split_json(object_of(["a", name]), 400) fails Refusal.too_large("/{name}")
 }

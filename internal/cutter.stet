@@ -12,7 +12,13 @@ import ./runs { Run, Sequence }
 type Cutter { pile: Pile }
 
 // An item of a list that's being cut, or the link to a range of `count` items.
-data Entry { text: Text, count: Size = 1, is_range: Bool = false }
+data Entry {
+  text: Text,
+  count: Size = 1,
+  is_range: Bool = false,
+  // Among a wide object's members, the "from" of a range that starts here.
+  from: Text? = none,
+}
 
 // Returns the root's id, and all of the pieces.
 pub fn cut_record(record: Tree, rules: Rules) -> (Id, Pile) fails Refusal {
@@ -47,15 +53,17 @@ fn Cutter.cut_list(edit self, items: [Tree], path: Str) -> Text fails Refusal {
     entries.push(Entry { text })
   }
 
-  @pack(entries, path)
+  @pack(entries, path, list => list)
 }
 
-// Moves ranges of entries out, and then ranges of their links, until the list of what's left fits.
-fn Cutter.pack(edit self, take entries: List<Entry>, path: Str) -> Text fails Refusal {
+// Moves ranges of entries out, and then ranges of their links, until the list of what's left fits,
+// along with what `wrap` puts around it.
+fn Cutter.pack(edit self, take entries: List<Entry>, path: Str, wrap: fn(Str) -> Text) -> Text
+    fails Refusal {
   loop {
     var sequence = Sequence()
     for entry in entries { sequence.push("{entry.text},") }
-    all = list_of(sequence, Run { from: 0, to: entries.size })
+    all = wrap(list_of(sequence, Run { from: 0, to: entries.size }))
     if @fits(all) { return all }
 
     var remaining = List<Entry>(), has_moved_any = false
@@ -79,11 +87,12 @@ fn Cutter.pack(edit self, take entries: List<Entry>, path: Str) -> Text fails Re
 fn Cutter.move_range(edit self, entries: [Entry], body: Str, path: Str) -> Entry? fails Refusal {
   if entries is [only] and only.is_range { return none }
   count = entries.sum(entry => entry.count)
-  text = format.range(Piece(body).id, count)
+  from = entries[0].from
+  text = format.range(Piece(body).id, count, from)
   if not @is_smaller("[{text}]", body) { return none }
 
   _ = @store(body, path)
-  Entry { text, count, is_range: true }
+  Entry { text, count, is_range: true, from }
 }
 
 // Each entry in the sequence ends with a comma.
@@ -95,7 +104,8 @@ fn Cutter.cut_object(edit self, fields: json.Fields, path: Str) -> Text fails Re
     values.push(@cut(fields.values[at], pointer.child(path, name)))
   }
 
-  moved = @members_to_move(fields.names, values) else fail :too_large(path)
+  moved =
+    @members_to_move(fields.names, values) else return @cut_wide_object(fields.names, values, path)
   for at in moved { values[at] = @move_out(values[at], path) }
   format.object(fields.names, values)
 }
@@ -124,6 +134,40 @@ fn Cutter.members_to_move(self, names: [Text], values: [Text]) -> List<Int>? {
   }
 
   []
+}
+
+// Cuts an object as a list of its members, sorted by name.
+fn Cutter.cut_wide_object(edit self, names: [Text], values: [Text], path: Str) -> Text
+    fails Refusal {
+  var entries = List<Entry>(), previous: Str = ""
+  for at in List.filled_by(names.size, at => at).sorted_by(at => names[at][..]) {
+    name = names[at]
+    var text = format.pair(name, values[at])
+    if not @fits("[{text}]") { text = format.pair(name, @move_out(values[at], path)) }
+    if not @fits("[{text}]") { fail :too_large(pointer.child(path, name)) }
+    entries.push(Entry { text, from: separator(previous, name) })
+    previous = name
+  }
+
+  order: Text? = if names.is_sorted() { none } else { @cut_order(names, path) }
+  @pack(entries, path, members => format.wide_object(members, order))
+}
+
+// Returns a wide object's list of names, or a link to it, which leaves room for the members' links.
+fn Cutter.cut_order(edit self, names: [Text], path: Str) -> Text fails Refusal {
+  order = @pack(names.map(name => Entry { text: json.quote(name) }), path, list => list)
+  if @is_large(order) { @move_out(order, path) } else { order }
+}
+
+// The shortest start of `name` that sorts after `previous`. It keeps long names out of links.
+fn separator(previous: Str, name: Str) -> Text {
+  var start = ""
+  for letter in name.chars {
+    start.push_char(letter)
+    if not previous.starts_with(start) { break }
+  }
+
+  start
 }
 
 // Whether a value deserves a piece to itself. It has to fill a quarter of one, and be larger than

@@ -5,14 +5,20 @@
 //     The value that piece ID holds.
 //   {"$range":ID,"count":N}
 //     Only in a list. The N items of the list that piece ID holds, which may have ranges too.
+//   {"$object":MEMBERS,"order":NAMES}
+//     An object that's too wide for one piece. MEMBERS is a list of [name, value] pairs, sorted by
+//     name so that one can be found without fetching the others. Each range in it also has a
+//     "from", which is at most its first name, and more than every name before it. NAMES lists the
+//     names in the record's own order, and is left out if that's the same.
 //
 // A name of the record's own that starts with "$" is written with a second one.
 
 import json { Tree }
 import ./piece { Id, Piece, ReadError }
 
-// Markers make a body up to three times as deep as its record, which `rules.max_depth` limits.
-const max_nesting = 999
+// How deep a body's nodes may go. Each of a record's levels takes at most two, and each node takes
+// at most two levels of JSON.
+const max_nesting = 600
 
 // A body, or a part of one, as it was read.
 pub type Node =
@@ -21,8 +27,9 @@ pub type Node =
   | object(List<(Text, Node)>)
   | link(Id)
   | range(Range)
+  | wide_object(members: List<Node>, order: Node?)
 
-pub data Range { id: Id, count: Size }
+pub data Range { id: Id, count: Size, from: Text? }
 
 // Appends a value that has no links in it.
 pub fn write(edit out: Text, value: Tree) {
@@ -70,8 +77,17 @@ pub fn object(names: [Text], values: [Text]) -> Text {
 
 pub fn link(id: Id) -> Text { json.object().put("$link", id).finish() }
 
-pub fn range(id: Id, count: Size) -> Text {
-  json.object().put("$range", id).put("count", count).finish()
+pub fn range(id: Id, count: Size, from: Text?) -> Text {
+  var marker = json.object().put("$range", id).put("count", count)
+  if from is some(name) { marker = marker.put("from", name) }
+  marker.finish()
+}
+
+pub fn pair(name: Str, value: Str) -> Text { "[{json.quote(name)},{value}]" }
+
+pub fn wide_object(members: Str, order: Text?) -> Text {
+  names = order else return "\{\"$object\":{members}}"
+  "\{\"$object\":{members},\"order\":{names}}"
 }
 
 fn escape(name: Str) -> Text {
@@ -86,7 +102,7 @@ fn is_marker(name: Str) -> Bool { name.starts_with("$") and not name.starts_with
 
 pub fn decode(piece: Piece) -> Node fails ReadError {
   {
-    document = json.parse_with(piece.body, json.Options { max_depth: max_nesting })
+    document = json.parse_with(piece.body, json.Options { max_depth: 2 * max_nesting })
     decode_node(document.root())
   } catch _ {
     fail :malformed
@@ -118,8 +134,15 @@ fn decode_object(source: json.Node) -> Node {
 fn decode_marker(name: Str, source: json.Node) -> Node {
   match name {
     "$link" => :link(decode_id(source.at(name)))
-    "$range" =>
-      :range(Range { id: decode_id(source.at(name)), count: decode_size(source.at("count")) })
+    "$range" => :range(Range {
+      id: decode_id(source.at(name)),
+      count: decode_size(source.at("count")),
+      from: source.at("from").opt_text(),
+    })
+    "$object" => :wide_object(
+      members: decode_list(source.at(name)),
+      order: if source.get("order") is some(order) { decode_node(order) } else { none },
+    )
     else => fail ReadError.malformed
   }
 }

@@ -38,6 +38,10 @@ pub fn Reader.expand<E>(edit self, node: Node, fetch: fn(Id) -> Text? fails E) -
     :scalar(value) => value
     :link(id) => @expand(@open(id, fetch).value, fetch)
     :list(entries) => :list(@expand_items(entries, fetch))
+    :wide_object(members, order) => {
+      pairs = @expand_items(members, fetch)
+      join_members(pairs, if order is some(names) { @expand(names, fetch) } else { none })
+    }
     :range(_) => fail ReadError.malformed
     :object(members) =>
       json.from_members(members.map(((name, value)) => (name[..], @expand(value, fetch))))
@@ -61,4 +65,30 @@ fn Reader.expand_items<E>(
   }
 
   items
+}
+
+// Makes an object from a wide object's pairs, in the record's own order.
+fn join_members(take pairs: List<Tree>, order: Tree?) -> Tree fails ReadError {
+  var values = Map<Text, Tree>()
+  for edit pair in pairs {
+    :list(parts) = edit pair else fail :malformed
+    value = parts.pop() else fail :malformed
+    [:text(name)] = parts else fail :malformed
+    if values.has(name) { fail :malformed }
+    values[name] = value
+  }
+
+  names = if order is some(listed) { texts_of(listed) } else { values.keys() }
+  if names.size != values.size { fail :malformed }
+  var members = List<(Str, Tree)>()
+  for name in names {
+    members.push((name, values.swap_remove(name) else fail :malformed))
+  }
+
+  json.from_members(members)
+}
+
+fn texts_of(list: Tree) -> List<Text> fails ReadError {
+  :list(items) = list else fail :malformed
+  items.map(item => Text(item.as_text() else fail ReadError.malformed))
 }

@@ -27,3 +27,17 @@ test "a long chain of links can't overflow the stack" {
     link
   })) fails TooDeep {}
 }
+
+test "a wide object's order has each of its names once" {
+  members = `[["a",1],["b",2]]`
+  expect read_forged([`{"$object":` + members + `,"order":["b","a"]}`]) == `{"b":2,"a":1}`
+  order = each(`["a"]`, `["a","a"]`, `["a","c"]`, `["a","b","c"]`, `["a",1]`, "null")
+  expect read_forged([
+    `{"$object":` + members + `,"order":` + order + "}",
+  ]) fails ReadError.malformed
+}
+
+test "a wide object's members are pairs with different names" {
+  members = each(`[["a",1],["a",2]]`, `[["a"]]`, `[["a",1,2]]`, `[[1,2]]`, "[[]]", "[1]", "1")
+  expect read_forged([`{"$object":` + members + "}"]) fails ReadError.malformed
+}
