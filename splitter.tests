@@ -144,3 +144,20 @@ test "long names stay out of links, but a name is never cut" {
   name = "n".repeat(400)
   expect split_json(object_of(["a", name]), 400) fails Refusal.too_large("/{name}")
 }
+
+test "a long string is cut between characters, counting their escapes" {
+  record = json.quote(List.filled_by(300, at => "{at}é\"\n\u{1}😀").join(""))
+  limit = each(250, 1000)
+  cut = split_json(record, limit)
+  expect bodies(cut).all(body => body.size <= limit) and restored(cut) == record
+}
+
+test "the deepest record comes back, whatever is cut at each level" {
+  (before, after) = each(
+    ("[" + numbers(120) + ",", "]"),
+    (object_of(List.filled_by(40, at => "n{at}")).trim_suffix("}") + `,"inner":`, "}"),
+  )
+
+  record = before.repeat(255) + filler("x", 2000) + after.repeat(255)
+  expect restored(split_json(record, each(300, 1500))) == record
+}

@@ -34,6 +34,7 @@ fn Cutter.cut(edit self, value: Tree, path: Str) -> Text fails Refusal {
   match value {
     :list(items) => @cut_list(items, path)
     :object(fields) => @cut_object(fields, path)
+    :text(text) => @cut_text(text, path)
     else => fail :too_large(path)
   }
 }
@@ -97,6 +98,14 @@ fn Cutter.move_range(edit self, entries: [Entry], body: Str, path: Str) -> Entry
 
 // Each entry in the sequence ends with a comma.
 fn list_of(sequence: Sequence, run: Run) -> Text { "[{sequence.text_of(run).trim_suffix(",")}]" }
+
+// Cuts a string between its characters.
+fn Cutter.cut_text(edit self, text: Str, path: Str) -> Text fails Refusal {
+  letters = Sequence.of_chars(text)
+  runs = letters.divide(run => @fits("[{json.quote(letters.text_of(run))}]"))
+  parts = runs.map(run => Entry { text: json.quote(letters.text_of(run)) })
+  @pack(parts, path, list => format.long_text(list))
+}
 
 fn Cutter.cut_object(edit self, fields: json.Fields, path: Str) -> Text fails Refusal {
   var values = List<Text>()

@@ -10,6 +10,8 @@
 //     name so that one can be found without fetching the others. Each range in it also has a
 //     "from", which is at most its first name, and more than every name before it. NAMES lists the
 //     names in the record's own order, and is left out if that's the same.
+//   {"$text":PARTS}
+//     A string that's too long for one piece. PARTS is a list of strings to join.
 //
 // A name of the record's own that starts with "$" is written with a second one.
 
@@ -28,6 +30,7 @@ pub type Node =
   | link(Id)
   | range(Range)
   | wide_object(members: List<Node>, order: Node?)
+  | long_text(parts: List<Node>)
 
 pub data Range { id: Id, count: Size, from: Text? }
 
@@ -90,6 +93,8 @@ pub fn wide_object(members: Str, order: Text?) -> Text {
   "\{\"$object\":{members},\"order\":{names}}"
 }
 
+pub fn long_text(parts: Str) -> Text { "\{\"$text\":{parts}}" }
+
 fn escape(name: Str) -> Text {
   claim not is_marker(result) and unescape(result) == name
 
@@ -143,6 +148,7 @@ fn decode_marker(name: Str, source: json.Node) -> Node {
       members: decode_list(source.at(name)),
       order: if source.get("order") is some(order) { decode_node(order) } else { none },
     )
+    "$text" => :long_text(decode_list(source.at(name)))
     else => fail ReadError.malformed
   }
 }

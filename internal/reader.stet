@@ -42,6 +42,7 @@ pub fn Reader.expand<E>(edit self, node: Node, fetch: fn(Id) -> Text? fails E) -
       pairs = @expand_items(members, fetch)
       join_members(pairs, if order is some(names) { @expand(names, fetch) } else { none })
     }
+    :long_text(parts) => :text(texts_of(:list(@expand_items(parts, fetch))).join(""))
     :range(_) => fail ReadError.malformed
     :object(members) =>
       json.from_members(members.map(((name, value)) => (name[..], @expand(value, fetch))))

@@ -21,6 +21,16 @@ const context_entries = 22
 
 pub fn Sequence.new() -> Sequence { Sequence { text: "", starts: [0] } }
 
+pub fn Sequence.of_chars(text: Str) -> Sequence {
+  var starts: List<Size> = [0], end = 0
+  for letter in text.chars {
+    end += letter.utf8_size()
+    starts.push(end)
+  }
+
+  Sequence { text, starts }
+}
+
 pub fn Sequence.push(edit self, entry: Str) {
   @text.add(entry)
   @starts.push(@text.size)
