@@ -5,10 +5,12 @@ pub module
 import json { Tree }
 import ./internal/cutter
 import ./internal/piece
+import ./internal/pointer
 import ./internal/reader { Reader }
 import ./internal/rules { max_depth, nests_within }
 
 pub type Id = piece.Id
+pub type InvalidPath = pointer.InvalidPath
 pub type Piece = piece.Piece
 pub type ReadError = piece.ReadError
 pub type Refusal = rules.Refusal
@@ -35,9 +37,33 @@ pub fn split(record: Tree, rules: Rules) -> Split fails Refusal {
 // Returns the body of one of this version's pieces.
 pub fn Split.body(self, id: Id) -> Text? { @pieces.get(id)?.body }
 
+// Returns the ids of the pieces that `read` needs for this path, starting with the root.
+pub fn Split.pieces_for(self, path: Str) -> List<Id> fails InvalidPath {
+  pieces_for(@root, path, id => @body(id)) catch ReadError {
+    panic("a split has all of its pieces")
+  }
+}
+
 // Reads a whole record. `fetch` returns the body that's stored under an id, or none if there isn't
 // one. It's called once for each piece, and its own failure passes through.
 pub fn reassemble<E>(root: Id, fetch: fn(Id) -> Text? fails E) -> Tree fails E | ReadError {
   var reader = Reader()
-  reader.expand(:link(root), fetch) catch TooDeep { fail ReadError.malformed }
+  reader.read(root, [], fetch) else panic("every record has the empty path")
+}
+
+// Reads the value at a JSON Pointer, such as "/orders/3/total", and fetches only the pieces that it
+// needs. Returns none if the record has nothing there. A missing piece is a failure.
+pub fn read<E>(root: Id, path: Str, fetch: fn(Id) -> Text? fails E) -> Tree?
+    fails E | ReadError | InvalidPath {
+  var reader = Reader()
+  reader.read(root, pointer.parse(path), fetch)
+}
+
+// Like `Split.pieces_for`, for a version that's in a store. It has to fetch the pieces to find
+// their links. The path "" gives every piece of the version.
+pub fn pieces_for<E>(root: Id, path: Str, fetch: fn(Id) -> Text? fails E) -> List<Id>
+    fails E | ReadError | InvalidPath {
+  var reader = Reader()
+  _ = reader.read(root, pointer.parse(path), fetch)
+  reader.ids()
 }

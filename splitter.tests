@@ -161,3 +161,23 @@ test "the deepest record comes back, whatever is cut at each level" {
   record = before.repeat(255) + filler("x", 2000) + after.repeat(255)
   expect restored(split_json(record, each(300, 1500))) == record
 }
+
+fn read_json(cut: Split, path: Str) -> Text? { read(cut.root, path, id => cut.body(id))?.json() }
+
+test "a path needs only the pieces on its way" {
+  names = List.filled_by(300, at => "n{at * 7 % 300}")
+  cut = split_json(`{"id":7,"list":` + numbers(1000) + `,"map":` + object_of(names) + "}", 2000)
+  (path, value, count) =
+    each(("/id", "7", 1), ("/list/0", "0", 2), ("/list/999", "999", 2), ("/map/n14", "2", 2))
+
+  expect read_json(cut, path) == value
+  expect cut.pieces_for(path).size == count and cut.pieces_for(path)[0] == cut.root
+  expect cut.pieces_for("").size == cut.pieces.size
+}
+
+test "a path that the record doesn't have is absent" {
+  cut = split_json(`{"id":7,"list":` + numbers(1000) + `,"text":` + filler("t", 3000) + "}", 2000)
+  path = each("/other", "/id/0", "/list/1000", "/list/-1", "/list/x", "/text/0")
+  expect read_json(cut, path) is none and cut.pieces_for(path) == [cut.root]
+  expect read_json(cut, "id") fails InvalidPath { path: "id" }
+}

@@ -3,6 +3,7 @@
 import json { Tree }
 import ./format { Node, Range }
 import ./piece { Id, ReadError }
+import ./pointer
 
 // Remembers the pieces that it has opened, so that each is fetched once.
 pub type Reader { opened: Map<Id, Frozen<Node>> }
@@ -11,6 +12,21 @@ pub type Reader { opened: Map<Id, Frozen<Node>> }
 const max_steps = 999
 
 pub fn Reader.new() -> Reader { Reader { opened: Map() } }
+
+// The pieces that have been read, in the order that they were fetched.
+pub fn Reader.ids(self) -> List<Id> { @opened.keys() }
+
+// Returns the value at these steps from the root, or none if the record has nothing there.
+pub fn Reader.read<E>(edit self, root: Id, steps: [Text], fetch: fn(Id) -> Text? fails E) -> Tree?
+    fails E | ReadError {
+  {
+    var node = Node.link(root)
+    for step in steps { node = try @child(node, step, fetch) }
+    @expand(node, fetch)
+  } catch TooDeep {
+    fail ReadError.malformed
+  }
+}
 
 fn Reader.open<E>(edit self, id: Id, fetch: fn(Id) -> Text? fails E) -> Frozen<Node> {
   if @opened.get(id) is some(node) { return node }
@@ -30,8 +46,67 @@ fn item_count(entry: Node) -> Size {
   if entry is :range(range) { range.count } else { 1 }
 }
 
+// Takes one step, and opens only the pieces that lie on the way.
+fn Reader.child<E>(edit self, node: Node, step: Str, fetch: fn(Id) -> Text? fails E) -> Node? {
+  max_depth max_steps
+
+  match node {
+    :scalar(_) | :long_text(_) => none
+    :link(id) => @child(@open(id, fetch).value, step, fetch)
+    :list(entries) => @item(entries, try pointer.index(step), fetch)
+    :object(members) => (try members.first_where(((name, _)) => name == step)).1
+    :wide_object(members, _) => @member(members, step, fetch)
+    :range(_) => fail ReadError.malformed
+  }
+}
+
+fn Reader.item<E>(
+  edit self,
+  entries: [Node],
+  index: Size,
+  fetch: fn(Id) -> Text? fails E,
+) -> Node? {
+  max_depth max_steps
+
+  var rest = index
+  for entry in entries {
+    if rest < item_count(entry) {
+      :range(range) = entry else return entry
+      return @item(@open_range(range, fetch), rest, fetch)
+    }
+
+    rest -= item_count(entry)
+  }
+
+  none
+}
+
+// The members are sorted, so only the last entry that starts at or before the name can hold it.
+fn Reader.member<E>(
+  edit self,
+  entries: [Node],
+  name: Str,
+  fetch: fn(Id) -> Text? fails E,
+) -> Node? {
+  max_depth max_steps
+
+  for _, entry in reverse entries {
+    match entry {
+      :list([:scalar(:text(other)), value]) => if other <= name {
+        return if other == name { value } else { none }
+      }
+      :range(range) => if (range.from else fail ReadError.malformed) <= name {
+        return @member(@open_range(range, fetch), name, fetch)
+      }
+      else => fail ReadError.malformed
+    }
+  }
+
+  none
+}
+
 // Returns the value that a node stands for, with all of its links followed.
-pub fn Reader.expand<E>(edit self, node: Node, fetch: fn(Id) -> Text? fails E) -> Tree {
+fn Reader.expand<E>(edit self, node: Node, fetch: fn(Id) -> Text? fails E) -> Tree {
   max_depth max_steps
 
   match node {

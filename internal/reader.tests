@@ -1,7 +1,7 @@
 import ./piece { Piece }
 
 // Reads pieces that were made by hand. Each "@" stands for the id of the piece before it.
-fn read_forged(bodies: [Str]) -> Text {
+fn read_forged(bodies: [Str], path: Str = "") -> Text {
   var store = Map<Id, Text>(), root = Piece("")
   for body in bodies {
     root = Piece(body.replace("@", json.quote(root.id)))
@@ -9,23 +9,20 @@ fn read_forged(bodies: [Str]) -> Text {
   }
 
   var reader = Reader()
-  reader.expand(:link(root.id), id => store.get(id)).json()
+  (reader.read(root.id, pointer.parse(path), id => store.get(id)) else return "absent").json()
 }
 
 test "a range has to be in a list, and hold as many items as its link says" {
   expect read_forged(["[1,2]", `[0,{"$range":@,"count":2}]`]) == "[0,1,2]"
   root = each(`[{"$range":@,"count":3}]`, `[{"$range":@,"count":-1}]`, `{"$range":@,"count":2}`)
-  expect read_forged(["[1,2]", root]) fails ReadError.malformed
+  expect read_forged(["[1,2]", root], each("", "/0")) fails ReadError.malformed
   expect read_forged(["1", `[{"$range":@,"count":1}]`]) fails ReadError.malformed
 }
 
 test "a long chain of links can't overflow the stack" {
   link = each(`{"$link":@}`, `[{"$range":@,"count":1}]`)
-  expect read_forged(List<Str>.filled_by(1100, at => if at == 0 {
-    "[1]"
-  } else {
-    link
-  })) fails TooDeep {}
+  chain = List<Str>.filled_by(1100, at => if at == 0 { "[1]" } else { link })
+  expect read_forged(chain, each("", "/0")) fails ReadError.malformed
 }
 
 test "a wide object's order has each of its names once" {
