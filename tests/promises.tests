@@ -1,0 +1,77 @@
+// Tries the rules in NOTES.md on generated records, using only what a caller can.
+
+import json
+import splitter { ReadError, Rules, Split }
+import xxh
+import ../helpers { bodies, restored }
+import ./records { Maker }
+
+type Measure = bytes | characters | escaped | blocks | noisy
+
+// Each has room for a few links at a limit of 300.
+fn size_by(body: Str, measure: Measure) -> Int {
+  match measure {
+    :bytes => body.size
+    :characters => body.char_count()
+    :escaped => json.quote(body).size + 10
+    :blocks => body.size.round_up(100)
+    // Like a compressed size, this may fall when something is added.
+    :noisy => body.size / 2 + Int(xxh.xxh64(body) % 40)
+  }
+}
+
+type Limit = Int where 300 <= it <= 1500
+
+test "a record is never refused, its pieces fit, and it comes back" (
+  seed: u64,
+  limit: Limit,
+  measure: Measure,
+) {
+  var maker = Maker(seed)
+  record = maker.value(6000)
+  cut = splitter.split(record, Rules { limit, measure: size_by(_, measure) })
+  expect bodies(cut).all(body => size_by(body, measure) <= limit)
+  expect restored(cut) == record.json()
+
+  // No piece is spare, and each comes after those that it links to.
+  expect cut.pieces_for("").size == cut.pieces.size
+  ids = cut.pieces.keys()
+  for at, body in bodies(cut) { expect not ids[at..].any(id => body.contains(id)) }
+}
+
+test "at any limit, a record is refused or comes back" (seed: u64, limit: u8, measure: Measure) {
+  var maker = Maker(seed)
+  record = maker.value(600)
+  cut = splitter.split(record, Rules { limit, measure: size_by(_, measure) }) catch e {
+    expect e is :too_large(_) | :no_room_for_links(_)
+    return
+  }
+
+  expect bodies(cut).all(body => size_by(body, measure) <= limit)
+  expect restored(cut) == record.json()
+}
+
+test "a path's pieces are enough, and the loss or swap of any is reported" (
+  seed: u64,
+  limit: Limit,
+) {
+  var maker = Maker(seed)
+  record = maker.value(4000)
+  cut = splitter.split(record, Rules { limit })
+  spot = maker.spot(record)
+  needed = cut.pieces_for(spot.path)
+  expect splitter.read(cut.root, spot.path, id => if needed.has(id) { cut.body(id) } else { none })
+    == spot.value
+  expect splitter.read(cut.root, "{spot.path}/nowhere", id => cut.body(id)) is none
+
+  for lost in needed {
+    expect read_with(cut, spot.path, lost, none) fails ReadError.missing(lost)
+    impostor = bodies(cut).first_where(body => body != cut.body(lost)) else "null"
+    expect read_with(cut, spot.path, lost, impostor) fails ReadError.mismatched(lost)
+  }
+}
+
+// Reads from a store that has something else under one id.
+fn read_with(cut: Split, path: Str, replaced: splitter.Id, body: Text?) -> json.Tree? {
+  splitter.read(cut.root, path, id => if id == replaced { body } else { cut.body(id) })
+}

@@ -1,0 +1,82 @@
+// Makes records of every shape from a seed. Stet's own samples are too small to need cutting.
+
+import json { Tree }
+import random
+
+// Every number in a record is different and has seven digits, so a test can tell which piece holds
+// one by searching the bodies.
+pub type Maker { pub rng: random.Rng, last_number: Int = 1_000_000 }
+
+const names: List<Text> = [
+  "a", "b", "c", "", "$link", "$range", "$$", "a/b", "~", "é", "0", "order",
+]
+
+const letters: List<Text> = ["x", "y", " ", "\"", "\\", "\n", "\u{0}", "é", "😀"]
+
+pub fn Maker.new(seed: u64) -> Maker { Maker { rng: random.new(seed) } }
+
+// A value whose JSON has very roughly this many bytes.
+pub fn Maker.value(edit self, size: Int) -> Tree {
+  if size < 16 {
+    @last_number += 1
+    return json.from_int(@last_number)
+  }
+
+  match @rng.below(8) {
+    0 => :text(List.filled_by(size / 3, _ => letters[@rng.below(letters.size)]).join(""))
+    1..=3 => :list(@values(size))
+    else => {
+      var object = json.from_members([])
+      for at, value in @values(size) {
+        name = names[@rng.below(names.size)]
+        _ = object.put(if object.get(name) is none { name } else { "{name}{at}" }, value)
+      }
+
+      object
+    }
+  }
+}
+
+// Either a few values of very different sizes, or many small ones.
+fn Maker.values(edit self, size: Int) -> List<Tree> {
+  largest = if @rng.below(3) == 0 { min(size, 40) } else { size }
+  var values = List<Tree>(), left = size - 8
+  while left > 8 {
+    share = @rng.below(min(largest, left))
+    values.push(@value(share))
+    left -= max(share, 8) + 4
+  }
+
+  values
+}
+
+// A value somewhere in a record.
+pub data Spot { path: Text, value: Tree }
+
+// Walks down at random. It may stop anywhere.
+pub fn Maker.spot(edit self, record: Tree) -> Spot {
+  var spot = Spot { path: "", value: record }
+  while @rng.below(8) > 0 {
+    inner = children(spot)
+    if inner.is_empty() { break }
+    spot = inner[@rng.below(inner.size)]
+  }
+
+  spot
+}
+
+fn children(spot: Spot) -> List<Spot> {
+  var found = List<Spot>()
+  if spot.value is :list(items) {
+    for at, value in items { found.push(Spot { path: "{spot.path}/{at}", value }) }
+  }
+
+  if spot.value is :object(fields) {
+    for at, name in fields.names {
+      step = name.replace("~", "~0").replace("/", "~1")
+      found.push(Spot { path: "{spot.path}/{step}", value: fields.values[at] })
+    }
+  }
+
+  found
+}
