@@ -25,3 +25,13 @@ pub fn index(step: Str) -> Size? {
 
 // Returns the path of a member or an item of what's at `path`.
 pub fn child(path: Str, step: Str) -> Text { "{path}/{step.replace("~", "~0").replace("/", "~1")}" }
+
+// Returns the paths of the values that contain this one, from the root down.
+pub fn ancestors(path: Str) -> List<Str> {
+  var found = List<Str>()
+  for at, byte in path.bytes {
+    if byte == '/' { found.push(path[..at]) }
+  }
+
+  found
+}

@@ -1,0 +1,117 @@
+// Works out which of a record's values the caller's hints tie together.
+
+import graph { UnionFind }
+import json { Tree }
+import ./format
+import ./pointer { InvalidPath }
+
+// Values that have to be whole, and in one piece. None of them is inside another.
+pub data Group { paths: List<Text> = [], values: List<Text> = [] }
+
+// Says which group a value is in, and which of the group's values it is.
+pub data Membership { group: Size, position: Size }
+
+pub type Groups {
+  pub readonly all: List<Group> = [],
+  memberships: Map<Text, Membership> = Map(),
+  // The paths of the lists and objects that have a group's value somewhere inside.
+  holders: Set<Text> = Set(),
+}
+
+data Match { path: Text, value: read Tree }
+
+// Hints that share a value, or of which one names a value inside the other's, make one group.
+pub fn find(record: Tree, hints: [List<Text>]) -> Groups fails InvalidPath {
+  var found = List<Match>(), numbers = Map<Text, Size>(), ties = UnionFind()
+  for hint in hints {
+    for tied in instances(record, hint) {
+      for one in tied {
+        if not numbers.has(one.path) {
+          numbers[one.path] = found.size
+          found.push(one)
+        }
+
+        _ = ties.union(numbers[tied[0].path], numbers[one.path])
+      }
+    }
+  }
+
+  var outermost = List<Size>()
+  for number, one in found {
+    outer = pointer.ancestors(one.path).filter_map(path => numbers.get(path))
+    if outer is [other, ..] { _ = ties.union(number, other) } else { outermost.push(number) }
+  }
+
+  var groups = Groups {}, group_of_tie = Map<Size, Size>()
+  for number in outermost {
+    groups.add(group_of_tie.get_or_insert(ties.find(number), groups.all.size), found[number])
+  }
+
+  groups
+}
+
+pub fn Groups.membership(self, path: Str) -> Membership? { @memberships.get(path) }
+
+pub fn Groups.has_any_inside(self, path: Str) -> Bool { @holders.has(path) }
+
+// Adds a value to a group, which may be the next new one.
+fn Groups.add(edit self, group: Size, member: Match) {
+  if group == @all.size { @all.push(Group {}) }
+  @memberships[member.path] = Membership { group, position: @all[group].paths.size }
+  for path in pointer.ancestors(member.path) { @holders.add(path) }
+
+  var text = ""
+  format.write(edit text, member.value)
+  @all[group].paths.push(member.path)
+  @all[group].values.push(text)
+}
+
+// A hint applies once to each value that matches the steps which all of its patterns start with.
+// Returns what it ties together each time.
+fn instances(record: Tree, hint: [Text]) -> List<List<Match>> fails InvalidPath {
+  from record
+
+  patterns = hint.map(pattern => pointer.parse(pattern))
+  [first, ..] = patterns else return []
+  var common = 0
+  while common < first.size and patterns.all(steps => steps.get(common) == first[common]) {
+    common += 1
+  }
+
+  bases = matches("", record, first[..common])
+  bases.map(base => patterns.flat_map(steps => matches(base.path, base.value, steps[common..])))
+}
+
+fn matches(path: Str, value: Tree, steps: [Text]) -> List<Match> {
+  from value
+
+  var found: List<Match> = [Match { path, value }]
+  for step in steps {
+    found = found.flat_map(parent => children(parent.path, parent.value, step))
+  }
+
+  found
+}
+
+// The step "*" matches every item or member.
+fn children(path: Str, parent: Tree, step: Str) -> List<Match> {
+  from parent
+
+  var found = List<Match>()
+  match parent {
+    :list(items) if step == "*" => for at, value in items {
+      found.push(Match { path: pointer.child(path, "{at}"), value })
+    }
+    :object(fields) if step == "*" => for at, name in fields.names {
+      found.push(Match { path: pointer.child(path, name), value: fields.values[at] })
+    }
+    :list(items) => if pointer.index(step) is some(at) and at < items.size {
+      found.push(Match { path: pointer.child(path, step), value: items[at] })
+    }
+    else => if parent.get(step) is some(value) {
+      found.push(Match { path: pointer.child(path, step), value })
+    }
+  }
+
+  found
+}

@@ -1,0 +1,34 @@
+const order = `{"id":1,"a/b":2,"meta":{"by":"Ann","on":3},"lines":[{"n":4,"cost":5},{"n":6}]}`
+
+// Each group's paths, with " | " between groups.
+fn grouped(hints: [List<Text>]) -> Text {
+  find(json.parse(order).tree(), hints).all.map(group => group.paths.join(" ")).join(" | ")
+}
+
+test "a hint ties the fields that it names, at any depth" {
+  expect grouped([["/id", "/meta/by", "/lines/1", "/a~1b"]]) == "/id /meta/by /lines/1 /a~1b"
+  expect grouped([["/id"], ["/meta"]]) == "/id | /meta"
+}
+
+test "what the record doesn't have is skipped" {
+  expect grouped([[], ["/none"], ["/id/*"], ["/lines/2", "/lines/01", "/id"]]) == "/id"
+}
+
+test "a star that all of a hint's paths share makes a group for each match" {
+  expect grouped([["/lines/*/n", "/lines/*/cost"]]) == "/lines/0/n /lines/0/cost | /lines/1/n"
+  expect grouped([["/meta/*"]]) == "/meta/by | /meta/on"
+}
+
+test "any other star puts all of its matches in one group" {
+  expect grouped([["/id", "/lines/*/n"]]) == "/id /lines/0/n /lines/1/n"
+}
+
+test "hints that overlap make one group" {
+  expect grouped([["/id", "/meta/by"], ["/lines"], ["/lines", "/id"]]) == "/id /meta/by /lines"
+  expect grouped([["/id", "/meta/by"], ["/meta/on", "/lines"], ["/meta"]]) == "/id /lines /meta"
+  expect grouped([["/meta/by", "/id", "/id"], ["/meta", "/meta/on"]]) == "/id /meta"
+}
+
+test "a hint that isn't made of paths is refused" {
+  expect grouped([["/id", "meta"]]) fails InvalidPath { path: "meta" }
+}
