@@ -4,6 +4,7 @@ pub module
 
 import json { Tree }
 import ./internal/cutter
+import ./internal/groups
 import ./internal/piece
 import ./internal/pointer
 import ./internal/reader { Reader }
@@ -24,13 +25,13 @@ pub type Split {
   pub readonly pieces: Map<Id, Piece>,
 }
 
-pub fn split(record: Tree, rules: Rules) -> Split fails Refusal {
+pub fn split(record: Tree, rules: Rules) -> Split fails Refusal | InvalidPath {
   claim if succeeds {
     every _, piece in result.pieces { rules.measure(piece.body) <= rules.limit }
   }
 
   if not nests_within(record, max_depth) { fail :too_deep }
-  (root, pile) = cutter.cut_record(record, rules)
+  (root, pile) = cutter.cut_record(record, groups.find(record, rules.inseparable), rules)
   Split { root, pieces: pile.pieces }
 }
 

@@ -181,3 +181,39 @@ test "a path that the record doesn't have is absent" {
   expect read_json(cut, path) is none and cut.pieces_for(path) == [cut.root]
   expect read_json(cut, "id") fails InvalidPath { path: "id" }
 }
+
+fn split_keeping(source: Str, limit: Int, hint: List<Text>) -> Split {
+  split(parse(source), Rules { limit, inseparable: [hint] })
+}
+
+test "inseparable fields cost nothing if they'd be together anyway" {
+  record = `{"id":7,"log":` + numbers(1000) + `,"meta":{"version":3}}`
+  expect split_keeping(record, 1000, ["/id", "/meta/version"]).root == split_json(record, 1000).root
+}
+
+test "inseparable fields that a cut would part move out together" {
+  (key, lock) = (filler("k", 500), filler("l", 400))
+  record = `{"key":` + key + `,"other":` + filler("o", 300) + `,"door":{"lock":` + lock + "}}"
+  expect not bodies(split_json(record, 1000))
+    .any(body => body.contains(key) and body.contains(lock))
+
+  cut = split_keeping(record, 1000, ["/key", "/door/lock"])
+  expect cut.pieces.size == 2 and bodies(cut)[0] == "[{key},{lock}]"
+  expect restored(cut) == record and read_json(cut, "/door/lock") == lock
+}
+
+test "inseparable fields are refused just when they don't fit in a piece" {
+  record = `{"a":` + filler("a", 500) + `,"b":` + filler("b", 497) + "}"
+  expect restored(split_keeping(record, 1000, ["/a", "/b"])) == record
+  expect split_keeping(record, 999, ["/a", "/b"]) fails Refusal.inseparable(["/a", "/b"])
+}
+
+test "a value that's declared whole is never cut" {
+  record = "[[1]," + each(numbers(200), filler("x", 600)) + "]"
+  expect split_keeping(record, 500, ["/*"]) fails Refusal.inseparable(["/1"])
+  expect split_keeping(record, 500, [""]) fails Refusal.inseparable([""])
+}
+
+test "a misspelled hint is refused even if nothing needs cutting" {
+  expect split_keeping("1", 500, ["id"]) fails InvalidPath { path: "id" }
+}

@@ -2,34 +2,64 @@
 // that's over the limit, so whatever fits stays in one piece.
 
 import json { Tree }
+import ./draft { Draft }
 import ./format
+import ./groups { Groups }
 import ./piece { Id, Piece }
 import ./pile { Pile }
 import ./pointer
 import ./rules { Refusal, Rules }
 import ./runs { Run, Sequence }
 
-type Cutter { pile: Pile }
+type Cutter {
+  pile: Pile,
+  groups: read Groups,
+  // The groups that were given pieces of their own before the cutting began.
+  apart: Map<Size, Id> = Map(),
+  // The groups whose values the cutting has put in different pieces.
+  scattered: Set<Size> = Set(),
+}
 
 // An item of a list that's being cut, or the link to a range of `count` items.
 data Entry {
-  text: Text,
+  draft: Draft,
   count: Size = 1,
   is_range: Bool = false,
   // Among a wide object's members, the "from" of a range that starts here.
   from: Text? = none,
 }
 
+fn Entry.of_text(text: Str) -> Entry { Entry { draft: Draft { text: json.quote(text) } } }
+
 // Returns the root's id, and all of the pieces.
-pub fn cut_record(record: Tree, rules: Rules) -> (Id, Pile) fails Refusal {
-  var cutter = Cutter { pile: Pile(rules) }
-  root = cutter.store(cutter.cut(record, ""), "")
-  (root, cutter.pile)
+//
+// A group is cheapest where it is, so the first attempt leaves them all in place. Any that end up
+// scattered get a piece each, and it starts again. Those can't be scattered twice, so this ends.
+pub fn cut_record(record: Tree, groups: Groups, rules: Rules) -> (Id, Pile) fails Refusal {
+  var apart = Set<Size>()
+  loop {
+    var cutter = Cutter { pile: Pile(rules), groups }
+    for group in apart { cutter.set_apart(group) }
+    root = cutter.store(cutter.cut(record, ""), "")
+    if cutter.scattered.is_empty() { return (root, cutter.pile) }
+    apart.add_all(cutter.scattered)
+  }
+}
+
+fn Cutter.set_apart(edit self, number: Size) fails Refusal {
+  group = @groups.all[number]
+  piece = Piece(format.list(group.values.map(value => value[..])))
+  @apart[number] = piece.id
+  if not @pile.add(piece) { fail :inseparable(group.paths) }
 }
 
 // Moves parts of a value out until the rest would fit in a piece of its own, and returns the rest.
-fn Cutter.cut(edit self, value: Tree, path: Str) -> Text fails Refusal {
-  if @whole(value) is some(whole) { return whole }
+fn Cutter.cut(edit self, value: Tree, path: Str) -> Draft fails Refusal {
+  if @whole(value, path) is some(whole) { return whole }
+  if @groups.membership(path) is some(member) {
+    if @apart.has(member.group) { fail :no_room_for_links(path) }
+    fail :inseparable(@groups.all[member.group].paths)
+  }
 
   match value {
     :list(items) => @cut_list(items, path)
@@ -40,18 +70,17 @@ fn Cutter.cut(edit self, value: Tree, path: Str) -> Text fails Refusal {
 }
 
 // Returns the value uncut, if it fits.
-fn Cutter.whole(self, value: Tree) -> Text? {
-  var text = ""
-  format.write(edit text, value)
-  if @fits(text) { text } else { none }
+fn Cutter.whole(self, value: Tree, path: Str) -> Draft? {
+  whole = draft.write(value, path, @groups, @apart)
+  if @fits(whole.text) { whole } else { none }
 }
 
-fn Cutter.cut_list(edit self, items: [Tree], path: Str) -> Text fails Refusal {
+fn Cutter.cut_list(edit self, items: [Tree], path: Str) -> Draft fails Refusal {
   var entries = List<Entry>()
   for at, item in items {
-    var text = @cut(item, pointer.child(path, "{at}"))
-    if not @fits("[{text}]") { text = @move_out(text, path) }
-    entries.push(Entry { text })
+    var rest = @cut(item, pointer.child(path, "{at}"))
+    if not @fits("[{rest.text}]") { rest = @move_out(rest, path) }
+    entries.push(Entry { draft: rest })
   }
 
   @pack(entries, path, list => list)
@@ -59,13 +88,13 @@ fn Cutter.cut_list(edit self, items: [Tree], path: Str) -> Text fails Refusal {
 
 // Moves ranges of entries out, and then ranges of their links, until the list of what's left fits,
 // along with what `wrap` puts around it.
-fn Cutter.pack(edit self, take entries: List<Entry>, path: Str, wrap: fn(Str) -> Text) -> Text
+fn Cutter.pack(edit self, take entries: List<Entry>, path: Str, wrap: fn(Str) -> Text) -> Draft
     fails Refusal {
   loop {
     var sequence = Sequence()
-    for entry in entries { sequence.push("{entry.text},") }
+    for entry in entries { sequence.push("{entry.draft.text},") }
     all = wrap(list_of(sequence, Run { from: 0, to: entries.size }))
-    if @fits(all) { return all }
+    if @fits(all) { return Draft { text: all, groups: groups_in(entries) } }
 
     var remaining = List<Entry>(), has_moved_any = false
     for run in sequence.divide(run => @fits(list_of(sequence, run))) {
@@ -92,23 +121,25 @@ fn Cutter.move_range(edit self, entries: [Entry], body: Str, path: Str) -> Entry
   text = format.range(Piece(body).id, count, from)
   if not @is_smaller("[{text}]", body) { return none }
 
-  _ = @store(body, path)
-  Entry { text, count, is_range: true, from }
+  _ = @store(Draft { text: body, groups: groups_in(entries) }, path)
+  Entry { draft: Draft { text }, count, is_range: true, from }
 }
+
+fn groups_in(entries: [Entry]) -> List<Size> { entries.flat_map(entry => entry.draft.groups) }
 
 // Each entry in the sequence ends with a comma.
 fn list_of(sequence: Sequence, run: Run) -> Text { "[{sequence.text_of(run).trim_suffix(",")}]" }
 
 // Cuts a string between its characters.
-fn Cutter.cut_text(edit self, text: Str, path: Str) -> Text fails Refusal {
+fn Cutter.cut_text(edit self, text: Str, path: Str) -> Draft fails Refusal {
   letters = Sequence.of_chars(text)
   runs = letters.divide(run => @fits("[{json.quote(letters.text_of(run))}]"))
-  parts = runs.map(run => Entry { text: json.quote(letters.text_of(run)) })
+  parts = runs.map(run => Entry.of_text(letters.text_of(run)))
   @pack(parts, path, list => format.long_text(list))
 }
 
-fn Cutter.cut_object(edit self, fields: json.Fields, path: Str) -> Text fails Refusal {
-  var values = List<Text>()
+fn Cutter.cut_object(edit self, fields: json.Fields, path: Str) -> Draft fails Refusal {
+  var values = List<Draft>()
   for at, name in fields.names {
     values.push(@cut(fields.values[at], pointer.child(path, name)))
   }
@@ -116,56 +147,56 @@ fn Cutter.cut_object(edit self, fields: json.Fields, path: Str) -> Text fails Re
   moved =
     @members_to_move(fields.names, values) else return @cut_wide_object(fields.names, values, path)
   for at in moved { values[at] = @move_out(values[at], path) }
-  format.object(fields.names, values)
+  draft.object(fields.names, values)
 }
 
 // Returns the positions of the members that have to be replaced by links, which are the largest.
 // Returns none if moving every large member isn't enough.
-fn Cutter.members_to_move(self, names: [Text], values: [Text]) -> List<Int>? {
-  var large = List<Int>(), remaining = List<Text>()
+fn Cutter.members_to_move(self, names: [Text], values: [Draft]) -> List<Int>? {
+  var large = List<Int>(), remaining = List<Draft>()
   for at, value in values {
-    if @is_large(value) {
+    if @is_large(value.text) {
       large.push(at)
-      remaining.push(format.link(Piece(value).id))
+      remaining.push(Draft { text: format.link(Piece(value.text).id) })
     } else {
       remaining.push(value)
     }
   }
 
-  if not @fits(format.object(names, remaining)) { return none }
+  if not @fits(draft.object(names, remaining).text) { return none }
 
   // An object may have thousands of large members, but room for few. So it takes less measuring to
   // bring them back one by one than to move them out one by one.
-  large.sort_by_int(at => @size(values[at]))
+  large.sort_by_int(at => @size(values[at].text))
   for count, at in large {
     remaining[at] = values[at]
-    if not @fits(format.object(names, remaining)) { return copy large[count..] }
+    if not @fits(draft.object(names, remaining).text) { return copy large[count..] }
   }
 
   []
 }
 
 // Cuts an object as a list of its members, sorted by name.
-fn Cutter.cut_wide_object(edit self, names: [Text], values: [Text], path: Str) -> Text
+fn Cutter.cut_wide_object(edit self, names: [Text], values: [Draft], path: Str) -> Draft
     fails Refusal {
   var entries = List<Entry>(), previous: Str = ""
   for at in List.filled_by(names.size, at => at).sorted_by(at => names[at][..]) {
     name = names[at]
-    var text = format.pair(name, values[at])
-    if not @fits("[{text}]") { text = format.pair(name, @move_out(values[at], path)) }
-    if not @fits("[{text}]") { fail :too_large(pointer.child(path, name)) }
-    entries.push(Entry { text, from: separator(previous, name) })
+    var pair = draft.pair(name, values[at])
+    if not @fits("[{pair.text}]") { pair = draft.pair(name, @move_out(values[at], path)) }
+    if not @fits("[{pair.text}]") { fail :too_large(pointer.child(path, name)) }
+    entries.push(Entry { draft: pair, from: separator(previous, name) })
     previous = name
   }
 
-  order: Text? = if names.is_sorted() { none } else { @cut_order(names, path) }
+  order: Text? = if names.is_sorted() { none } else { @cut_order(names, path).text }
   @pack(entries, path, members => format.wide_object(members, order))
 }
 
 // Returns a wide object's list of names, or a link to it, which leaves room for the members' links.
-fn Cutter.cut_order(edit self, names: [Text], path: Str) -> Text fails Refusal {
-  order = @pack(names.map(name => Entry { text: json.quote(name) }), path, list => list)
-  if @is_large(order) { @move_out(order, path) } else { order }
+fn Cutter.cut_order(edit self, names: [Text], path: Str) -> Draft fails Refusal {
+  order = @pack(names.map(name => Entry.of_text(name)), path, list => list)
+  if @is_large(order.text) { @move_out(order, path) } else { order }
 }
 
 // The shortest start of `name` that sorts after `previous`. It keeps long names out of links.
@@ -189,12 +220,20 @@ fn Cutter.is_large(self, value: Str) -> Bool {
 fn Cutter.is_smaller(self, a: Str, b: Str) -> Bool { (@size(a), a.size) < (@size(b), b.size) }
 
 // Gives a value a piece to itself, and returns the link that replaces it.
-fn Cutter.move_out(edit self, value: Str, path: Str) -> Text fails Refusal {
-  format.link(@store(value, path))
+fn Cutter.move_out(edit self, value: Draft, path: Str) -> Draft fails Refusal {
+  Draft { text: format.link(@store(value, path)) }
 }
 
-fn Cutter.store(edit self, body: Str, path: Str) -> Id fails Refusal {
-  piece = Piece(body)
+// Every piece that holds a part of the record in its own place is made here, so this sees each cut
+// that scatters a group.
+fn Cutter.store(edit self, body: Draft, path: Str) -> Id fails Refusal {
+  var counts = Map<Size, Int>()
+  for group in body.groups { counts.increment(group) }
+  for group, count in counts {
+    if count != @groups.all[group].paths.size { @scattered.add(group) }
+  }
+
+  piece = Piece(body.text)
   id = piece.id
   if not @pile.add(piece) { fail :too_large(path) }
   id

@@ -3,6 +3,8 @@
 //
 //   {"$link":ID}
 //     The value that piece ID holds.
+//   {"$link":ID,"item":N}
+//     Item N of the list that piece ID holds, which is a group of inseparable values.
 //   {"$range":ID,"count":N}
 //     Only in a list. The N items of the list that piece ID holds, which may have ranges too.
 //   {"$object":MEMBERS,"order":NAMES}
@@ -28,6 +30,7 @@ pub type Node =
   | list(List<Node>)
   | object(List<(Text, Node)>)
   | link(Id)
+  | item_link(Id, Size)
   | range(Range)
   | wide_object(members: List<Node>, order: Node?)
   | long_text(parts: List<Node>)
@@ -66,8 +69,11 @@ fn write_name(edit out: Text, name: Str) {
   out.push(':')
 }
 
+// Returns a list whose items have already been written.
+pub fn list(items: [Str]) -> Text { "[{items.join(",")}]" }
+
 // Returns an object whose values have already been written.
-pub fn object(names: [Text], values: [Text]) -> Text {
+pub fn object(names: [Text], values: [Str]) -> Text {
   var out = "\{"
   for at, name in names {
     if at > 0 { out.push(',') }
@@ -79,6 +85,10 @@ pub fn object(names: [Text], values: [Text]) -> Text {
 }
 
 pub fn link(id: Id) -> Text { json.object().put("$link", id).finish() }
+
+pub fn item_link(id: Id, item: Size) -> Text {
+  json.object().put("$link", id).put("item", item).finish()
+}
 
 pub fn range(id: Id, count: Size, from: Text?) -> Text {
   var marker = json.object().put("$range", id).put("count", count)
@@ -138,6 +148,8 @@ fn decode_object(source: json.Node) -> Node {
 
 fn decode_marker(name: Str, source: json.Node) -> Node {
   match name {
+    "$link" if source.get("item") is some(item) =>
+      :item_link(decode_id(source.at(name)), decode_size(item))
     "$link" => :link(decode_id(source.at(name)))
     "$range" => :range(Range {
       id: decode_id(source.at(name)),

@@ -35,6 +35,11 @@ fn Reader.open<E>(edit self, id: Id, fetch: fn(Id) -> Text? fails E) -> Frozen<N
   node
 }
 
+fn Reader.open_item<E>(edit self, id: Id, item: Size, fetch: fn(Id) -> Text? fails E) -> Node {
+  :list(items) = @open(id, fetch).value else fail ReadError.malformed
+  items.get(item) else fail ReadError.malformed
+}
+
 // Returns a range's entries, which have to stand for as many items as its link says.
 fn Reader.open_range<E>(edit self, range: Range, fetch: fn(Id) -> Text? fails E) -> List<Node> {
   :list(entries) = @open(range.id, fetch).value else fail ReadError.malformed
@@ -53,6 +58,7 @@ fn Reader.child<E>(edit self, node: Node, step: Str, fetch: fn(Id) -> Text? fail
   match node {
     :scalar(_) | :long_text(_) => none
     :link(id) => @child(@open(id, fetch).value, step, fetch)
+    :item_link(id, item) => @child(@open_item(id, item, fetch), step, fetch)
     :list(entries) => @item(entries, try pointer.index(step), fetch)
     :object(members) => (try members.first_where(((name, _)) => name == step)).1
     :wide_object(members, _) => @member(members, step, fetch)
@@ -112,6 +118,7 @@ fn Reader.expand<E>(edit self, node: Node, fetch: fn(Id) -> Text? fails E) -> Tr
   match node {
     :scalar(value) => value
     :link(id) => @expand(@open(id, fetch).value, fetch)
+    :item_link(id, item) => @expand(@open_item(id, item, fetch), fetch)
     :list(entries) => :list(@expand_items(entries, fetch))
     :wide_object(members, order) => {
       pairs = @expand_items(members, fetch)

@@ -19,6 +19,11 @@ test "a range has to be in a list, and hold as many items as its link says" {
   expect read_forged(["1", `[{"$range":@,"count":1}]`]) fails ReadError.malformed
 }
 
+test "a link to a group's item has to find one" {
+  expect read_forged([`[1,{"a":2}]`, `{"$link":@,"item":1}`], "/a") == "2"
+  expect read_forged([each("[1]", "1"), `{"$link":@,"item":1}`]) fails ReadError.malformed
+}
+
 test "a long chain of links can't overflow the stack" {
   link = each(`{"$link":@}`, `[{"$range":@,"count":1}]`)
   chain = List<Str>.filled_by(1100, at => if at == 0 { "[1]" } else { link })

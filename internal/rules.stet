@@ -12,10 +12,16 @@ pub data Rules {
   // The size that the store would count for a piece with this body. It's also asked about
   // candidates, which are always valid JSON and may be as large as the record.
   measure: fn(Str) -> Int = byte_size,
+  // Each hint lists JSON Pointers to values that have to be whole, and in one piece. The step "*"
+  // matches every item or member. Where all of a hint's paths start with it, as in
+  // ["/lines/*/price", "/lines/*/currency"], the hint applies to each match separately.
+  inseparable: List<List<Text>> = [],
 }
 
 // Each path is a JSON Pointer into the record.
 pub type Refusal =
+  // These values were declared inseparable, and don't fit in one piece.
+  | inseparable(paths: List<Text>)
   // What's here can't be cut any further, and is over the limit.
   | too_large(path: Text)
   // What's here has to be cut, but the limit is too small for the links that would join it up.
@@ -26,6 +32,11 @@ pub type Refusal =
 pub Refusal is Shown {
   fn text(self) -> Text {
     match self {
+      :inseparable(paths) => {
+        rest = if paths.size > 3 { " and {paths.size - 3} more" } else { "" }
+        named = paths.first_items(3).map(path => json.quote(path)).join(", ")
+        "what's inseparable at {named}{rest} is over the limit"
+      }
       :too_large(path) => "the value at {json.quote(path)} can't be cut to fit the limit"
       :no_room_for_links(path) => "the limit is too small for the links at {json.quote(path)}"
       :too_deep => "the record is nested more than {max_depth} levels deep"

@@ -4,7 +4,7 @@ import json
 import splitter { ReadError, Rules, Split }
 import xxh
 import ../helpers { bodies, restored }
-import ./records { Maker }
+import ./records { Maker, Spot, numbers_in }
 
 type Measure = bytes | characters | escaped | blocks | noisy
 
@@ -74,4 +74,37 @@ test "a path's pieces are enough, and the loss or swap of any is reported" (
 // Reads from a store that has something else under one id.
 fn read_with(cut: Split, path: Str, replaced: splitter.Id, body: Text?) -> json.Tree? {
   splitter.read(cut.root, path, id => if id == replaced { body } else { cut.body(id) })
+}
+
+test "inseparable fields are in one piece, unless they're too large" (seed: u64, limit: Limit) {
+  var maker = Maker(seed), hints = List<List<Spot>>()
+  record = maker.value(5000)
+  for _ in 0..1 + maker.rng.below(4) {
+    spots = List.filled_by(1 + maker.rng.below(4), _ => maker.spot(record))
+
+    // Most spots are dropped if they're large, or nearly every split would be refused.
+    hints.push(spots.filter(spot => spot.value.json().size < limit / 2 or seed % 8 == 0))
+  }
+
+  inseparable = hints.map(spots => spots.map(spot => spot.path))
+  cut = splitter.split(record, Rules { limit, inseparable }) catch :inseparable(paths) {
+    values = paths.map(
+      path => (hints.flat_map(spots => spots).first_where(spot => spot.path == path)
+        else panic("not hinted")).value
+    )
+
+    // A name that starts with "$" takes one more byte in a piece.
+    together = json.Tree.list(values).json()
+    expect together.size + together.count(`"$`) > limit
+    return
+  }
+
+  expect bodies(cut).all(body => body.size <= limit) and restored(cut) == record.json()
+  for spots in hints {
+    numbers = spots.flat_map(spot => numbers_in(spot.value))
+    expect bodies(cut).any(body => numbers.all(number => body.contains(number)))
+    for spot in spots {
+      expect splitter.read(cut.root, spot.path, id => cut.body(id)) == spot.value
+    }
+  }
 }

@@ -65,6 +65,12 @@ pub fn Maker.spot(edit self, record: Tree) -> Spot {
   spot
 }
 
+// The numbers in a value.
+pub fn numbers_in(value: Tree) -> List<Text> {
+  if value is :number(number) { return [number.source] }
+  children(Spot { path: "", value }).flat_map(child => numbers_in(child.value))
+}
+
 fn children(spot: Spot) -> List<Spot> {
   var found = List<Spot>()
   if spot.value is :list(items) {
