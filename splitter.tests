@@ -155,7 +155,7 @@ test "a long string is cut between characters, counting their escapes" {
 test "the deepest record comes back, whatever is cut at each level" {
   (before, after) = each(
     ("[" + numbers(120) + ",", "]"),
-    (object_of(List.filled_by(40, at => "n{at}")).trim_suffix("}") + `,"inner":`, "}"),
+    (object_of(List.filled_by(150, at => "n{at}")).trim_suffix("}") + `,"inner":`, "}"),
   )
 
   record = before.repeat(255) + filler("x", 2000) + after.repeat(255)

@@ -8,7 +8,8 @@ import ./pointer
 // Remembers the pieces that it has opened, so that each is fetched once.
 pub type Reader { opened: Map<Id, Frozen<Node>> }
 
-// Levels of nesting and links together. This keeps forged pieces from overflowing the stack.
+// Keeps forged pieces from overflowing the stack. Each of a real record's levels takes at most
+// three steps: a link, a wide object and a pair.
 const max_steps = 999
 
 pub fn Reader.new() -> Reader { Reader { opened: Map() } }
@@ -131,20 +132,31 @@ fn Reader.expand<E>(edit self, node: Node, fetch: fn(Id) -> Text? fails E) -> Tr
   }
 }
 
+// A range is flattened before its items are expanded, so that levels of ranges don't add to the
+// depth of what's inside them.
 fn Reader.expand_items<E>(
   edit self,
   entries: [Node],
   fetch: fn(Id) -> Text? fails E,
 ) -> List<Tree> {
-  max_depth max_steps
-
   var items = List<Tree>()
   for entry in entries {
     if entry is :range(range) {
-      items.append(@expand_items(@open_range(range, fetch), fetch))
+      for item in @flatten(range, fetch) { items.push(@expand(item, fetch)) }
     } else {
       items.push(@expand(entry, fetch))
     }
+  }
+
+  items
+}
+
+fn Reader.flatten<E>(edit self, range: Range, fetch: fn(Id) -> Text? fails E) -> List<Node> {
+  max_depth max_steps
+
+  var items = List<Node>()
+  for entry in take @open_range(range, fetch) {
+    if entry is :range(inner) { items.append(@flatten(inner, fetch)) } else { items.push(entry) }
   }
 
   items
