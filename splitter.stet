@@ -30,9 +30,20 @@ pub fn split(record: Tree, rules: Rules) -> Split fails Refusal | InvalidPath {
     every _, piece in result.pieces { rules.measure(piece.body) <= rules.limit }
   }
 
+  claim if succeeds { Split.reads_back_as(result, record) returned true }
+
   if not nests_within(record, max_depth) { fail :too_deep }
   (root, pile) = cutter.cut_record(record, groups.find(record, rules.inseparable), rules)
-  Split { root, pieces: pile.pieces }
+  version = Split { root, pieces: pile.pieces }
+
+  // The caller may be about to delete its only other copy, so a bug here has to be loud.
+  if not version.reads_back_as(record) { panic("a split reads back as its record") }
+  version
+}
+
+fn Split.reads_back_as(self, record: Tree) -> Bool {
+  restored = reassemble(@root, id => @body(id)) catch _ { return false }
+  restored == record
 }
 
 // Returns the body of one of this version's pieces.

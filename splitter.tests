@@ -217,3 +217,17 @@ test "a value that's declared whole is never cut" {
 test "a misspelled hint is refused even if nothing needs cutting" {
   expect split_keeping("1", 500, ["id"]) fails InvalidPath { path: "id" }
 }
+
+test "the check on each split notices a change of order or spelling, and a lost piece" {
+  cut = split_json(`{"a":1.0,"b":2}`, 100)
+  expect cut.reads_back_as(parse(`{"a":1.0,"b":2}`))
+  expect not cut.reads_back_as(parse(each(`{"b":2,"a":1.0}`, `{"a":1,"b":2}`)))
+  expect not Split { root: cut.root, pieces: Map() }.reads_back_as(parse(`{"a":1.0,"b":2}`))
+}
+
+test "an object that has been edited is split like one that was parsed" {
+  var edited = parse(object_of(List.filled_by(100, at => "n{at}")))
+  for at in 0..each(1, 95) { _ = edited.remove("n{at}") }
+  _ = edited.put("n0", :null)
+  expect split(edited, Rules { limit: 400 }).root == split_json(edited.json(), 400).root
+}
