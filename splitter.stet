@@ -24,6 +24,11 @@ pub type Split {
   // Each piece comes after those that it links to.
   pub readonly pieces: Map<Id, Piece>,
 }
+  claim every id, piece in @pieces { piece.id == id }
+
+// What turns a stored version into a new one. Do the writes in order, then switch to the new root,
+// and delete last, so that a crash at any point leaves a whole version.
+pub data Changes { write: List<Piece>, keep: List<Id>, delete: List<Id> }
 
 pub fn split(record: Tree, rules: Rules) -> Split fails Refusal | InvalidPath {
   claim if succeeds {
@@ -53,6 +58,29 @@ pub fn Split.body(self, id: Id) -> Text? { @pieces.get(id)?.body }
 pub fn Split.pieces_for(self, path: Str) -> List<Id> fails InvalidPath {
   pieces_for(@root, path, id => @body(id)) catch ReadError {
     panic("a split has all of its pieces")
+  }
+}
+
+// Compares this version with the pieces that are stored for the same record.
+//
+// Two records with a part in common have a piece in common. So store each record's pieces under
+// its own key, or a deletion for one could break the other.
+pub fn Split.changes_from(self, stored: [Id]) -> Changes {
+  // The new version ends up whole.
+  claim every id, piece in @pieces { result.keep.has(id) or result.write.has(piece) }
+  claim every id in result.keep { stored.has(id) and @pieces.has(id) }
+  claim every id in result.delete { not @pieces.has(id) }
+
+  // Nothing is written in vain, or left behind.
+  claim every piece in result.write { @pieces.has(piece.id) and not stored.has(piece.id) }
+  claim every id in stored { @pieces.has(id) or result.delete.has(id) }
+  claim every id in result.delete { stored.has(id) }
+
+  present = Set.of(stored)
+  Changes {
+    write: @pieces.filter_map((id, piece) => if present.has(id) { none } else { piece }),
+    keep: present.keys().filter(id => @pieces.has(id)),
+    delete: present.keys().filter(id => not @pieces.has(id)),
   }
 }
 

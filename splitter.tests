@@ -231,3 +231,12 @@ test "an object that has been edited is split like one that was parsed" {
   _ = edited.put("n0", :null)
   expect split(edited, Rules { limit: 400 }).root == split_json(edited.json(), 400).root
 }
+
+// If this changes, stored records still have to be readable, and their next save rewrites them.
+test "the same record always gets the same root" {
+  names = List.filled_by(100, at => "${at * 7 % 100}")
+  record =
+    `{"list":` + numbers(500) + `,"map":` + object_of(names) + `,"text":` + filler("t", 900) + "}"
+  expect split_keeping(record, 400, ["/list/0", "/list/499"]).root
+    == "44e92dd45a2239301482ba1d4bbbb0d889eefc377d2c4c3ce5cbfeb027866642"
+}
