@@ -240,3 +240,17 @@ test "the same record always gets the same root" {
   expect split_keeping(record, 400, ["/list/0", "/list/499"]).root
     == "44e92dd45a2239301482ba1d4bbbb0d889eefc377d2c4c3ce5cbfeb027866642"
 }
+
+test "a refusal names a few of its paths" {
+  expect "{Refusal.inseparable(["/a", "/b"])}"
+    == `what's inseparable at "/a", "/b" is over the limit`
+  expect "{Refusal.inseparable(["/0", "/1", "/2", "/3", "/4"])}".contains(`"/2" and 2 more is`)
+}
+
+test "names that start alike are found, and one before the first is absent" {
+  names = List.filled_by(120, at => "https://example.org/é/{at}")
+  cut = split_json(object_of(names), 400)
+  for at, name in names { expect read_json(cut, pointer.child("", name)) == "{at}" }
+  expect read_json(cut, each("/", "/a", "/https:", "/z")) is none
+  expect read_json(split_json(object_of(["b".repeat(390), "c", "a"]), 400), "/") is none
+}
