@@ -13,3 +13,15 @@
 5. The pieces named for a path are enough to read it, and none of them is spare.
 6. After an edit, I'm never told to rewrite a piece that I have, or to delete one that the new version needs.
 7. A small edit rewrites few pieces.
+
+## Other rules
+- A number or a field's name is never cut, so one that's over the limit is refused.
+- A wide object may be refused if its names share a start of nearly half the limit, since its links have to tell them apart.
+- A hint's path that the record doesn't have is skipped, so that hints can name optional fields. One that isn't a JSON Pointer fails with `InvalidPath`.
+- Hints that share a value, or of which one names a value inside the other's, are joined into one.
+- In a hint, `*` is always a wildcard, and matches a field named `*` along with the rest. In a path to read, it's only that name.
+- Inseparable values that have to move get a piece to themselves, as a JSON list, and are refused if that list is over the limit.
+- A field whose name starts with `$` takes one more byte in a piece.
+- Whatever the limit, a body is under 1 GiB, which is the most that the JSON parser reads.
+- Reading a path checks only the pieces that it needs, so damage elsewhere doesn't stop it.
+- A root id is trusted. Forged pieces under a forged root fail as `malformed` or read as some record, which may be far larger than they are.

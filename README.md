@@ -1,2 +1,76 @@
 # splitter
-Cuts one nested record into linked pieces under a size limit.
+A Stet package for stores that cap the size of an item. It cuts one JSON record into linked pieces that each fit, keeps inseparable fields together, and rewrites few pieces after an edit. It does no input or output itself.
+
+Add it with `stet add PATH/TO/THIS/FOLDER you/splitter`, and then:
+
+```stet
+import json
+import you/splitter { Rules }
+
+fn main() {
+  var record = json.parse(`{"price":12.50,"currency":"EUR"}`).tree()
+  _ = record.put("log", :list(List.filled_by(2000, n => json.from_int(n))))
+  rules = Rules { limit: 1000, inseparable: [["/price", "/currency"]] }
+
+  // Store each record's pieces under its own key, and keep its root id.
+  var store = Map<Text, Text>()
+  first = splitter.split(record, rules)
+  for id, piece in first.pieces { store["order-7/{id}"] = piece.body }
+
+  // After an edit, write what's new, switch to the new root, and only then delete.
+  _ = record.put("price", json.from_int(11))
+  second = splitter.split(record, rules)
+  changes = second.changes_from(first.pieces.keys())
+  for piece in changes.write { store["order-7/{piece.id}"] = piece.body }
+  root = second.root
+  for id in changes.delete { _ = store.swap_remove("order-7/{id}") }
+
+  entry = splitter.read(root, "/log/1500", id => store.get("order-7/{id}"))
+  whole = splitter.reassemble(root, id => store.get("order-7/{id}"))
+  Console.print("{changes.write.size} {entry?.json() else "absent"} {whole == record}")  // 1 1500 true
+}
+```
+
+demo/main.stet is a longer example, with a measure of its own. Build it with `stet build demo/main.stet`.
+
+## The calls
+A record is a `json.Tree`, and a path is a JSON Pointer, such as `/orders/3/total`. `fetch` is your function from an id to the stored body, or none. Its own failures pass through.
+
+| Call | What it does |
+|-|-|
+| `split(record, rules)` | Returns a `Split`, with a `root` id and its `pieces`, or fails with a `Refusal` that says where and why. |
+| `reassemble(root, fetch)` | Returns the record, or fails with a `ReadError` that names a `missing` or `mismatched` piece. |
+| `read(root, path, fetch)` | Returns one value, or none if the record has nothing there. It fetches only what the path needs. |
+| `version.pieces_for(path)` | Lists the pieces that a path needs. |
+| `pieces_for(root, path, fetch)` | The same for a stored version, which it has to fetch. The path `""` lists them all. |
+| `version.changes_from(stored_ids)` | Says which pieces to `write`, `keep` and `delete`. |
+
+`Rules` has a `limit`, and two optional fields. `measure` is a function from a piece's body to its size, and counts bytes by default. Use it to add the key, or to count characters or compressed bytes. `inseparable` is a list of hints:
+
+| Hint | What stays whole, in one piece |
+|-|-|
+| `["/id", "/meta/version"]` | Those two values. |
+| `["/lines/*/price", "/lines/*/currency"]` | Each line's price, with that line's currency. |
+| `["/currency", "/lines/*/price"]` | The currency, with all of the prices. |
+| `["/photos/*"]` | Each photo, by itself. |
+
+## Using it with a real store
+- A piece's id is the SHA-256 of its body, so store the body as an exact string. A store that reformats JSON breaks it.
+- Two records with a part in common get the same id for it. That's why the keys above start with the record's own: otherwise deleting one record's old pieces could break another.
+- Let one writer at a time save a record. A reader that's still on the old root gets `missing` once its pieces are deleted, and should start again from the new root.
+- A link takes about 100 bytes, so a limit under about 300 may be refused. A record may be 256 levels deep.
+
+## How it cuts
+Whatever fits stays whole. An object that doesn't fit loses its largest members first. A long list, a wide object or a long string is cut into ranges, at places chosen by their contents, so the same record and rules always give the same pieces. Those are about 70% full. An edit usually rewrites the piece that it's in and those that lead to it, which is two or three at a limit like 400 KB, and now and then a few neighbors. internal/format.stet describes the bodies.
+
+On one core, 5 MB takes about 0.2 s to split and 0.05 s to read, and 100 MB takes 3 to 9 s to split. Splitting takes longer if the oversized part is deep, since it's measured again at each level.
+
+## What's proved, and what isn't
+**Proved:**
+- If a split succeeds, every piece is within the limit by your measure, links included. Each piece is measured as it's added, and the proof is that none gets past that.
+- `changes_from` writes or keeps every piece of the new version, never writes one that's stored, and deletes exactly the stored ones that the new version doesn't have.
+- A piece's id is the hash of its body. The check on a fetched body accepts it exactly when it has the hash that was asked for, and otherwise reports it as missing or mismatched. This takes it that SHA-256 has no collisions. That every read makes the check is only tested.
+
+**Checked on every call:** `split` reassembles its own pieces, and panics unless that gives exactly the record.
+
+**Only tested,** on examples and generated records: that inseparable fields share a piece, that a record which could be cut isn't refused, that `read` finds the right value, that a path's pieces are enough and none is spare, that pieces come in a safe order to write, and that an edit rewrites few. The last is an average and not a guarantee.
