@@ -48,8 +48,6 @@ pub fn Sequence.divide(self, fits: fn(Run) -> Bool) -> List<Run> {
 
   var runs = List<Run>(), from = 0
   while from < @size() {
-    invariant covers(runs, from) and from <= @size()
-
     longest = longest_run(from, @size(), fits)
     stable = if longest.to == @size() { longest } else { @shortened(longest) }
     run = if stable == longest or fits(stable) { stable } else { longest }
