@@ -69,7 +69,7 @@ On one core, 5 MB takes about 0.2 s to split and 0.05 s to read, and 100 MB take
 **Proved:**
 - If a split succeeds, every piece is within the limit by your measure, links included. Each piece is measured as it's added, and the proof is that none gets past that.
 - `changes_from` writes or keeps every piece of the new version, never writes one that's stored, and deletes exactly the stored ones that the new version doesn't have.
-- A piece's id is the hash of its body. The check on a fetched body accepts it exactly when it has the hash that was asked for, and otherwise reports it as missing or mismatched. This takes it that SHA-256 has no collisions. That every read makes the check is only tested.
+- A piece's id is the hash of its body. The check on a fetched body accepts it exactly when it has the hash that was asked for, and otherwise reports it as missing or mismatched. Telling versions apart that way assumes that nobody can make SHA-256 collide. That every read makes the check is only tested.
 
 **Checked on every call:** `split` reassembles its own pieces, and panics unless that gives exactly the record.
 
