@@ -26,3 +26,22 @@ pub fn numbers(count: Size) -> Text { "[" + List.filled_by(count, at => "{at}").
 pub fn object_of(names: [Text]) -> Text {
   json.from_members(List.filled_by(names.size, at => (names[at][..], json.from_int(at)))).json()
 }
+
+// Keeps an order's currency with all of its prices.
+pub const prices: List<Text> = ["/currency", "/lines/*/price"]
+
+pub fn order_line(number: Int) -> Tree {
+  json.from_members([
+    ("sku", :text("S{number}")),
+    ("price", json.from_int(100 + number % 900)),
+    ("note", :text("line {number} of the order, packed at the north depot")),
+  ])
+}
+
+pub fn order_lines(count: Size, first: Int = 0) -> List<Tree> {
+  List.filled_by(count, at => order_line(first + at))
+}
+
+pub fn order_of(take lines: Tree, currency: Str = "EUR") -> Tree {
+  json.from_members([("currency", :text(currency)), ("lines", lines)])
+}
