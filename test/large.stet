@@ -64,7 +64,43 @@ fn try_shape(shape: Shape, count: Size) {
   if written > 6 { fail Broken { shape, what: "too much was rewritten" } }
 }
 
+// An order with a price on each of 50,000 lines.
+fn priced_order(middle_price: Int) -> Tree {
+  lines = List.filled_by(50_000, at => json.from_members([
+    ("sku", :text("S{at}")),
+    ("price", json.from_int(if at == 25_000 { middle_price } else { 100 + at % 900 })),
+    ("note", :text("line {at} of the order, packed at the north depot")),
+  ]))
+
+  json.from_members([("currency", :text("EUR")), ("lines", :list(lines))])
+}
+
+fn try_price_change() {
+  rules = Rules { limit, inseparable: [["/currency", "/lines/*/price"]] }
+  before = splitter.split(priced_order(800), rules)
+  edited = priced_order(7)
+  after = splitter.split(edited, rules)
+  written = after.changes_from(before.pieces.keys()).write.size
+  Console.print("one price: {written} of {after.pieces.size} pieces rewritten")
+
+  if written > 6 {
+    fail Broken { shape: :orders, what: "one price rewrote too much" }
+  }
+
+  if after.pieces.any((_, piece) => piece.body.size > limit)
+      or splitter.reassemble(after.root, id => after.body(id)) != edited {
+    fail Broken { shape: :orders, what: "a piece is too large, or it didn't come back" }
+  }
+
+  prices = (edited.list_at("lines") else []).map(line => line.at("price").int())
+  together = `["EUR",` + prices.map(price => "{price}").join(",") + "]"
+  if not after.pieces.any((_, piece) => piece.body == together) {
+    fail Broken { shape: :orders, what: "its prices were parted" }
+  }
+}
+
 fn main() {
+  try_price_change()
   scale = Env.args().first()?.to_int() else 1
   for shape in Shape.all { try_shape(shape, 50_000 * scale) }
 }
