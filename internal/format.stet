@@ -5,6 +5,12 @@
 //     The value that piece ID holds.
 //   {"$link":ID,"item":N}
 //     Item N of the list that piece ID holds, which is a group of inseparable values.
+//   {"$groups":{LABEL:ID,…},"in":VALUE}
+//     VALUE, in which each slot with one of these labels is filled from the list that piece ID
+//     holds, which is a group of inseparable values. A label is a number.
+//   {"$slot":LABEL}
+//     The group's next value, counting the slots in the order that they're stored. A slot says
+//     neither the group's id nor a position, so it stays the same when the group changes.
 //   {"$range":ID,"count":N}
 //     Only in a list. The N items of the list that piece ID holds, which may have ranges too.
 //   {"$object":MEMBERS,"order":NAMES}
@@ -15,27 +21,37 @@
 //   {"$text":PARTS}
 //     A string that's too long for one piece. PARTS is a list of strings to join.
 //
+// A link or a range with slots behind it also has "slots":{LABEL:N,…}, so that a reader can count
+// them without fetching it. That leaves out any whose "$groups" is behind it too.
+//
 // A name of the record's own that starts with "$" is written with a second one.
 
 import json { Tree }
 import ./piece { Id, Piece, ReadError }
+import ./pointer
 
-// How deep a body's nodes may go. Each of a record's levels takes at most two, and each node takes
-// at most two levels of JSON.
-const max_nesting = 600
+// How deep a body's nodes may go. Each of a record's levels takes at most three, and each node
+// takes at most two levels of JSON.
+const max_nesting = 800
 
 // A body, or a part of one, as it was read.
 pub type Node =
   | scalar(Tree)
   | list(List<Node>)
   | object(List<(Text, Node)>)
-  | link(Id)
+  | link(Id, SlotCounts)
   | item_link(Id, Size)
+  | with_groups(groups: List<(Label, Id)>, inner: Frozen<Node>)
+  | slot(Label)
   | range(Range)
   | wide_object(members: List<Node>, order: Node?)
   | long_text(parts: List<Node>)
 
-pub data Range { id: Id, count: Size, from: Text? }
+pub data Range { id: Id, count: Size, from: Text?, slots: SlotCounts }
+
+// Tells a group's slots from those of other groups around it.
+pub type Label = Size
+pub type SlotCounts = List<(Label, Size)>
 
 // Appends a value that has no links in it.
 pub fn write(edit out: Text, value: Tree) {
@@ -134,7 +150,12 @@ fn decode_node(source: json.Node) -> Node {
   }
 }
 
-fn decode_list(source: json.Node) -> List<Node> { source.items().map(item => decode_node(item)) }
+// A loop takes less of the stack than `map` would, at each of up to `max_nesting` levels.
+fn decode_list(source: json.Node) -> List<Node> {
+  var nodes = List<Node>()
+  for item in source.items() { nodes.push(decode_node(item)) }
+  nodes
+}
 
 fn decode_object(source: json.Node) -> Node {
   var members = List<(Text, Node)>()
@@ -150,11 +171,19 @@ fn decode_marker(name: Str, source: json.Node) -> Node {
   match name {
     "$link" if source.get("item") is some(item) =>
       :item_link(decode_id(source.at(name)), decode_size(item))
-    "$link" => :link(decode_id(source.at(name)))
+    "$link" => :link(decode_id(source.at(name)), decode_slots(source))
+    "$groups" => :with_groups(
+      groups: source.at(name)
+        .entries()
+        .map(entry => (decode_label(entry.name), decode_id(entry.value))),
+      inner: Frozen.of(decode_node(source.get("in") else fail ReadError.malformed)),
+    )
+    "$slot" => :slot(decode_size(source.at(name)))
     "$range" => :range(Range {
       id: decode_id(source.at(name)),
       count: decode_size(source.at("count")),
       from: source.at("from").opt_text(),
+      slots: decode_slots(source),
     })
     "$object" => :wide_object(
       members: decode_list(source.at(name)),
@@ -164,6 +193,13 @@ fn decode_marker(name: Str, source: json.Node) -> Node {
     else => fail ReadError.malformed
   }
 }
+
+fn decode_slots(link: json.Node) -> SlotCounts {
+  slots = link.get("slots") else return []
+  slots.entries().map(entry => (decode_label(entry.name), decode_size(entry.value)))
+}
+
+fn decode_label(name: Str) -> Label { pointer.index(name) else fail ReadError.malformed }
 
 fn decode_id(source: json.Node) -> Id { Id.of(source.text()) else fail ReadError.malformed }
 

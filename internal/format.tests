@@ -11,7 +11,7 @@ test written {
 
 test "a link reads back, and a field that looks like one isn't taken for it" {
   id = Piece("1").id
-  expect decode(Piece(link(id))) == :link(id)
+  expect decode(Piece(link(id))) == :link(id, [])
   expect decode(Piece(written(link(id)))) == :object([("$link", :scalar(:text(id)))])
 }
 

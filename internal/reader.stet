@@ -1,18 +1,21 @@
 // Follows links to read a stored record. Every body that a store returns goes through `open`.
 
 import json { Tree }
-import ./format { Node, Range }
+import ./format { Label, Node, Range, SlotCounts }
 import ./piece { Id, ReadError }
 import ./pointer
 
 // Remembers the pieces that it has opened, so that each is fetched once.
-pub type Reader { opened: Map<Id, Frozen<Node>> }
+pub type Reader { opened: Map<Id, Frozen<Node>> = Map(), cursors: Map<Label, Cursor> = Map() }
+
+// A group's piece, and how many of its slots lie before the place that's being read.
+data Cursor { group: Id, passed: Size = 0 }
 
 // Keeps forged pieces from overflowing the stack. Each of a real record's levels takes at most
-// three steps: a link, a wide object and a pair.
+// three steps: its links, a wide object and a pair.
 const max_steps = 999
 
-pub fn Reader.new() -> Reader { Reader { opened: Map() } }
+pub fn Reader.new() -> Reader { Reader {} }
 
 // The pieces that have been read, in the order that they were fetched.
 pub fn Reader.ids(self) -> List<Id> { @opened.keys() }
@@ -21,7 +24,7 @@ pub fn Reader.ids(self) -> List<Id> { @opened.keys() }
 pub fn Reader.read<E>(edit self, root: Id, steps: [Text], fetch: fn(Id) -> Text? fails E) -> Tree?
     fails E | ReadError {
   {
-    var node = Node.link(root)
+    var node = Node.link(root, [])
     for step in steps { node = try @child(node, step, fetch) }
     @expand(node, fetch)
   } catch TooDeep {
@@ -41,15 +44,95 @@ fn Reader.open_item<E>(edit self, id: Id, item: Size, fetch: fn(Id) -> Text? fai
   items.get(item) else fail ReadError.malformed
 }
 
+// Returns the group's value that belongs in this slot, and moves on to its next slot.
+fn Reader.open_slot<E>(edit self, label: Label, fetch: fn(Id) -> Text? fails E) -> Node {
+  cursor = @cursors.get(label) else fail ReadError.malformed
+  value = @open_item(cursor.group, cursor.passed, fetch)
+  @pass(label, 1)
+  value
+}
+
+// Follows links and enters groups, until it comes to something else.
+fn Reader.follow<E>(
+  edit self,
+  take node: Frozen<Node>,
+  fetch: fn(Id) -> Text? fails E,
+) -> Frozen<Node> {
+  max_depth max_steps
+
+  match node.value {
+    :link(id, slots) => {
+      target = @open(id, fetch)
+      @check_slots(target.value, slots)
+      @follow(target, fetch)
+    }
+    :with_groups(groups, inner) => {
+      for (label, group) in groups { @cursors[label] = Cursor { group } }
+      @follow(inner, fetch)
+    }
+    else => node
+  }
+}
+
 // Returns a range's entries, which have to stand for as many items as its link says.
 fn Reader.open_range<E>(edit self, range: Range, fetch: fn(Id) -> Text? fails E) -> List<Node> {
-  :list(entries) = @open(range.id, fetch).value else fail ReadError.malformed
+  target = @open(range.id, fetch)
+  :list(entries) = target.value else fail ReadError.malformed
   if entries.sum(entry => i128(item_count(entry))) != range.count { fail ReadError.malformed }
+  @check_slots(target.value, range.slots)
   entries
 }
 
 fn item_count(entry: Node) -> Size {
   if entry is :range(range) { range.count } else { 1 }
+}
+
+// Reading a path relies on the counts of the links that it passes, and a wrong one would give it
+// another value of the group. Checking them here means that a split which reads back has none.
+fn Reader.check_slots(self, behind: Node, slots: SlotCounts) fails ReadError {
+  if @cursors.is_empty() { return }
+  if slots_in(behind) != Map.of_pairs(slots) { fail :malformed }
+}
+
+// Passes over a node that lies before the one that a path leads to.
+fn Reader.skip(edit self, node: Node) fails ReadError {
+  if @cursors.is_empty() { return }
+  for label, count in slots_in(node) { @pass(label, count) }
+}
+
+fn Reader.pass(edit self, label: Label, count: Size) fails ReadError {
+  edit cursor = @cursors.get(label) else fail :malformed
+  cursor.passed = Size.of(cursor.passed + count) else fail :malformed
+}
+
+// Counts the slots in a node or behind its links, for groups that are named further out.
+fn slots_in(node: Node) -> Map<Label, Size> fails ReadError {
+  var counts = Map<Label, Size>()
+  count_slots(node, edit counts)
+  counts
+}
+
+fn count_slots(node: Node, edit counts: Map<Label, Size>) fails ReadError {
+  match node {
+    :scalar(_) | :item_link(_, _) | :long_text(_) => {}
+    :slot(label) => add_counts([(label, 1)], edit counts)
+    :link(_, slots) => add_counts(slots, edit counts)
+    :range(range) => add_counts(range.slots, edit counts)
+    :list(entries) | :wide_object(entries, _) => for entry in entries {
+      count_slots(entry, edit counts)
+    }
+    :object(members) => for (_, value) in members { count_slots(value, edit counts) }
+    :with_groups(groups, inner) => {
+      count_slots(inner.value, edit counts)
+      for (label, _) in groups { _ = counts.swap_remove(label) }
+    }
+  }
+}
+
+fn add_counts(more: [(Label, Size)], edit counts: Map<Label, Size>) fails ReadError {
+  for (label, count) in more {
+    counts[label] = Size.of((counts.get(label) else 0) + count) else fail :malformed
+  }
 }
 
 // Takes one step, and opens only the pieces that lie on the way.
@@ -58,10 +141,16 @@ fn Reader.child<E>(edit self, node: Node, step: Str, fetch: fn(Id) -> Text? fail
 
   match node {
     :scalar(_) | :long_text(_) => none
-    :link(id) => @child(@open(id, fetch).value, step, fetch)
+    :link(_, _) | :with_groups(_, _) =>
+      @child(@follow(Frozen.of(copy node), fetch).value, step, fetch)
+    :slot(label) => @child(@open_slot(label, fetch), step, fetch)
     :item_link(id, item) => @child(@open_item(id, item, fetch), step, fetch)
     :list(entries) => @item(entries, try pointer.index(step), fetch)
-    :object(members) => (try members.first_where(((name, _)) => name == step)).1
+    :object(members) => {
+      at = try members.find_where(((name, _)) => name == step)
+      for (_, earlier) in members[..at] { @skip(earlier) }
+      members[at].1
+    }
     :wide_object(members, _) => @member(members, step, fetch)
     :range(_) => fail ReadError.malformed
   }
@@ -83,6 +172,7 @@ fn Reader.item<E>(
     }
 
     rest -= item_count(entry)
+    @skip(entry)
   }
 
   none
@@ -97,12 +187,14 @@ fn Reader.member<E>(
 ) -> Node? {
   max_depth max_steps
 
-  for _, entry in reverse entries {
+  for at, entry in reverse entries {
     match entry {
       :list([:scalar(:text(other)), value]) => if other <= name {
+        for earlier in entries[..at] { @skip(earlier) }
         return if other == name { value } else { none }
       }
       :range(range) => if (range.from else fail ReadError.malformed) <= name {
+        for earlier in entries[..at] { @skip(earlier) }
         return @member(@open_range(range, fetch), name, fetch)
       }
       else => fail ReadError.malformed
@@ -118,7 +210,8 @@ fn Reader.expand<E>(edit self, node: Node, fetch: fn(Id) -> Text? fails E) -> Tr
 
   match node {
     :scalar(value) => value
-    :link(id) => @expand(@open(id, fetch).value, fetch)
+    :link(_, _) | :with_groups(_, _) => @expand(@follow(Frozen.of(copy node), fetch).value, fetch)
+    :slot(label) => @expand(@open_slot(label, fetch), fetch)
     :item_link(id, item) => @expand(@open_item(id, item, fetch), fetch)
     :list(entries) => :list(@expand_items(entries, fetch))
     :wide_object(members, order) => {

@@ -43,3 +43,56 @@ test "a wide object's members are pairs with different names" {
   members = each(`[["a",1],["a",2]]`, `[["a"]]`, `[["a",1,2]]`, `[[1,2]]`, "[[]]", "[1]", "1")
   expect read_forged([`{"$object":` + members + "}"]) fails ReadError.malformed
 }
+
+// Wraps a value whose slots with the label 0 are filled from a piece with this body.
+fn with_group(group: Str, value: Str) -> Text {
+  `{"$groups":{"0":"` + Piece(group).id + `"},"in":` + value + "}"
+}
+
+test "slots are filled in the order that they're stored, even behind links" {
+  group = `[10,11,{"x":12},13,14]`
+  root = with_group(
+    group,
+    `{"z":{"$slot":0},"list":[{"$range":@,"count":3,"slots":{"0":2}},{"$slot":0}],`
+      + `"wide":{"$object":[["a",1],["b",{"$slot":0}]],"order":["b","a"]}}`,
+  )
+
+  (path, value) = each(
+    ("", `{"z":10,"list":[11,7,{"x":12},13],"wide":{"b":14,"a":1}}`),
+    ("/list", `[11,7,{"x":12},13]`),
+    ("/list/2/x", "12"),
+    ("/list/3", "13"),
+    ("/wide/b", "14"),
+  )
+
+  expect read_forged([group, `[{"$slot":0},7,{"$slot":0}]`, root], path) == value
+}
+
+test "a label may be used again by a group that lies beside the first" {
+  root = "[" + with_group("[1]", `[{"$slot":0}]`) + "," + with_group("[2]", `[{"$slot":0}]`) + "]"
+  expect read_forged(["[1]", "[2]", root]) == "[[1],[2]]"
+  expect read_forged(["[1]", "[2]", root], "/1/0") == "2"
+}
+
+test "a slot needs a group with a value left for it" {
+  root = each(
+    `[1,{"$slot":0}]`,
+    with_group("[1]", `[1,{"$slot":1}]`),
+    with_group("[1]", `[{"$slot":0},{"$slot":0}]`),
+  )
+
+  expect read_forged(["[1]", root], each("", "/1")) fails ReadError.malformed
+}
+
+test "a link has to count the slots behind it" {
+  link = each(`{"$link":@`, `{"$range":@,"count":1`)
+  slots = each("", `,"slots":{"0":2}`, `,"slots":{"0":1,"1":1}`, `,"slots":{"x":1}`, `,"slots":1`)
+  root = with_group("[1,2]", "[" + link + slots + "}]")
+  expect read_forged(["[1,2]", `[{"$slot":0}]`, root]) fails ReadError.malformed
+}
+
+test "forged counts of slots can't overflow" {
+  links = (`{"$link":@,"slots":{"0":72057594037927935}},`).repeat(200)
+  (value, path) = each(("[" + links + "1]", "/200"), ("[[" + links + "1],1]", "/1"))
+  expect read_forged(["[1]", with_group("[1]", value)], path) fails ReadError.malformed
+}
