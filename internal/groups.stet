@@ -6,7 +6,18 @@ import ./format
 import ./pointer { InvalidPath }
 
 // Values that have to be whole, and in one piece. None of them is inside another.
-pub data Group { paths: List<Text> = [], values: List<Text> = [] }
+pub data Group { paths: List<Text> = [], values: List<Text> = [], origin: Origin }
+
+// Where a hint applies: the path of a value that matches the steps which all of its patterns start
+// with, and the hint's position among the hints.
+//
+// A group's origin is the outermost of those that made it. So all of its values are inside `base`,
+// and no other group that has values there has the same `hint`. Neither depends on the values.
+pub data Origin { base: Text, hint: Size, has_wildcard: Bool }
+
+// The least comes first. Of hints with one base, one with a wildcard is likelier to stay in the
+// group when a value is removed.
+fn Origin.rank(self) -> (Size, Bool, Size) { (@base.size, not @has_wildcard, @hint) }
 
 // Says which group a value is in, and which of the group's values it is.
 pub data Membership { group: Size, position: Size }
@@ -20,11 +31,16 @@ pub type Groups {
 
 data Match { path: Text, value: read Tree }
 
+// What a hint ties together in one place.
+data Instance { origin: Origin, tied: List<Match> }
+
 // Hints that share a value, or of which one names a value inside the other's, make one group.
 pub fn find(record: Tree, hints: [List<Text>]) -> Groups fails InvalidPath {
   var found = List<Match>(), numbers = Map<Text, Size>(), ties = UnionFind()
-  for hint in hints {
-    for tied in instances(record, hint) {
+  var origins = List<(Size, Origin)>()
+  for at, hint in hints {
+    for instance in take instances(record, hint, at) {
+      Instance { origin, tied } = take instance
       for one in tied {
         if not numbers.has(one.path) {
           numbers[one.path] = found.size
@@ -33,6 +49,8 @@ pub fn find(record: Tree, hints: [List<Text>]) -> Groups fails InvalidPath {
 
         _ = ties.union(numbers[tied[0].path], numbers[one.path])
       }
+
+      if tied is [first, ..] { origins.push((numbers[first.path], origin)) }
     }
   }
 
@@ -42,9 +60,19 @@ pub fn find(record: Tree, hints: [List<Text>]) -> Groups fails InvalidPath {
     if outer is [other, ..] { _ = ties.union(number, other) } else { outermost.push(number) }
   }
 
+  var origin_of_tie = Map<Size, Origin>()
+  for (number, origin) in take origins {
+    tie = ties.find(number)
+    if origin_of_tie.get(tie) is some(best) and best.rank() <= origin.rank() { continue }
+    origin_of_tie[tie] = origin
+  }
+
   var groups = Groups {}, group_of_tie = Map<Size, Size>()
   for number in outermost {
-    groups.add(group_of_tie.get_or_insert(ties.find(number), groups.all.size), found[number])
+    tie = ties.find(number)
+    group = group_of_tie.get_or_insert(tie, groups.all.size)
+    if group == groups.all.size { groups.all.push(Group { origin: origin_of_tie[tie] }) }
+    groups.add(group, found[number])
   }
 
   groups
@@ -54,9 +82,7 @@ pub fn Groups.membership(self, path: Str) -> Membership? { @memberships.get(path
 
 pub fn Groups.has_any_inside(self, path: Str) -> Bool { @holders.has(path) }
 
-// Adds a value to a group, which may be the next new one.
 fn Groups.add(edit self, group: Size, member: Match) {
-  if group == @all.size { @all.push(Group {}) }
   @memberships[member.path] = Membership { group, position: @all[group].paths.size }
   for path in pointer.ancestors(member.path) { @holders.add(path) }
 
@@ -67,8 +93,7 @@ fn Groups.add(edit self, group: Size, member: Match) {
 }
 
 // A hint applies once to each value that matches the steps which all of its patterns start with.
-// Returns what it ties together each time.
-fn instances(record: Tree, hint: [Text]) -> List<List<Match>> fails InvalidPath {
+fn instances(record: Tree, hint: [Text], position: Size) -> List<Instance> fails InvalidPath {
   from record
 
   patterns = hint.map(pattern => pointer.parse(pattern))
@@ -78,8 +103,11 @@ fn instances(record: Tree, hint: [Text]) -> List<List<Match>> fails InvalidPath 
     common += 1
   }
 
-  bases = matches("", record, first[..common])
-  bases.map(base => patterns.flat_map(steps => matches(base.path, base.value, steps[common..])))
+  has_wildcard = patterns.any(steps => steps[common..].has("*"))
+  matches("", record, first[..common]).map(base => Instance {
+    origin: Origin { base: base.path, hint: position, has_wildcard },
+    tied: patterns.flat_map(steps => matches(base.path, base.value, steps[common..])),
+  })
 }
 
 fn matches(path: Str, value: Tree, steps: [Text]) -> List<Match> {

@@ -32,3 +32,20 @@ test "hints that overlap make one group" {
 test "a hint that isn't made of paths is refused" {
   expect grouped([["/id", "meta"]]) fails InvalidPath { path: "meta" }
 }
+
+// Each group's hint and base.
+fn origins(hints: [List<Text>]) -> List<(Size, Text)> {
+  find(json.parse(order).tree(), hints).all.map(group => (group.origin.hint, group.origin.base))
+}
+
+test "a group's origin is where its hint applies" {
+  expect origins([["/id", "/meta/by"], ["/lines/*/n", "/lines/*/cost"]])
+    == [(0, ""), (1, "/lines/0"), (1, "/lines/1")]
+}
+
+test "joined hints have the outermost origin, and then one with a wildcard, and then the first" {
+  expect origins([["/lines/*/n", "/lines/*/cost"], ["/id", "/lines/0/n"]])
+    == [(1, ""), (0, "/lines/1")]
+  expect origins([["/meta/by", "/id"], ["/id", "/lines/*/n"], ["/id", "/meta/*"]]) == [(1, "")]
+  expect origins([["/meta"], ["/meta/by", "/id"]]) == [(1, "")]
+}
