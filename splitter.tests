@@ -1,4 +1,6 @@
-import ./helpers { bodies, filler, numbers, object_of, parse, restored, split_json }
+import ./helpers {
+  bodies, filler, numbers, object_of, order_lines, order_of, parse, prices, restored, split_json,
+}
 
 test "a record that fits is one piece, and one byte less is too little" {
   record = `{"z":1.50,"a":[true,null,-0,1e999]}`
@@ -206,6 +208,56 @@ test "inseparable fields are refused just when they don't fit in a piece" {
   record = `{"a":` + filler("a", 500) + `,"b":` + filler("b", 497) + "}"
   expect restored(split_keeping(record, 1000, ["/a", "/b"])) == record
   expect split_keeping(record, 999, ["/a", "/b"]) fails Refusal.inseparable(["/a", "/b"])
+}
+
+// Three inseparable values, which a limit of 500 would put in different pieces.
+fn spread_out() -> Text {
+  "[" + List.filled_by(3, at => "[{at + 1}," + filler("x", 300) + "]").join(",") + "]"
+}
+
+test "more than two inseparable fields leave slots, and their piece is named once" {
+  cut = split_keeping(spread_out(), 500, ["/2/0", "/1/0", "/0/0"])
+  [line, group, root] = bodies(cut) else panic("expected three pieces")
+  expect line == `[[{"$slot":0},` + filler("x", 300) + "]]" and group == "[1,2,3]"
+
+  range = `{"$range":"` + cut.pieces.keys()[0] + `","count":1,"slots":{"0":1}}`
+  expect root
+    == `{"$groups":{"0":"` + cut.pieces.keys()[1] + `"},"in":[` + [range; 3].join(",") + "]}"
+}
+
+// Like a compressed size, this depends on the order of a group's values.
+fn size_unless(body: Str, too_large: Text) -> Int {
+  if body == too_large { 9999 } else { body.size }
+}
+
+test "whether inseparable fields fit is judged in the order of their hint" {
+  hint: List<Text> = ["/2/0", "/1/0", "/0/0"]
+  record = parse(spread_out())
+  rules = Rules { limit: 500, measure: size_unless(_, "[1,2,3]"), inseparable: [hint] }
+  expect bodies(split(record, rules)).has("[3,2,1]")
+  expect split(record, Rules {
+    ..rules,
+    measure: size_unless(_, "[3,2,1]"),
+  }) fails Refusal.inseparable(hint)
+}
+
+test "a limit with no room to count slots is no reason to refuse" {
+  record = order_of(:list(order_lines(40))).json()
+  cut = split_keeping(record, each(180, 200, 220), prices)
+  expect restored(cut) == record and read_json(cut, "/lines/39/price") == "139"
+}
+
+test "the deepest record comes back with a group at each level" {
+  wide = object_of(List.filled_by(150, at => "n{at}")).trim_suffix("}") + `,"in":`
+  record = wide.repeat(256) + "7" + "}".repeat(256)
+  inseparable = List.filled_by(256, depth => {
+    base = "/in".repeat(depth)
+    ["n0", "n50", "n99"].map(name => "{base}/{name}")
+  })
+
+  cut = split(parse(record), Rules { limit: each(400, 1500), inseparable })
+  expect bodies(cut).sum(body => body.count("$groups")) > 200
+  expect restored(cut) == record and read_json(cut, "/in".repeat(255) + "/n99") == "99"
 }
 
 test "a value that's declared whole is never cut" {

@@ -2,20 +2,28 @@
 // that's over the limit, so whatever fits stays in one piece.
 
 import json { Tree }
-import ./draft { Draft }
-import ./format
-import ./groups { Groups }
+import ./draft { Draft, Mark, StandIn }
+import ./format { Label }
+import ./groups { Group, Groups }
 import ./piece { Id, Piece }
 import ./pile { Pile }
 import ./pointer
 import ./rules { Refusal, Rules }
 import ./runs { Run, Sequence }
 
+// Links to a group's values need no counts, but a change to the group rewrites every piece that has
+// one. So a group with more values than this gets slots.
+const most_links = 2
+
 type Cutter {
   pile: Pile,
   groups: read Groups,
-  // The groups that were given pieces of their own before the cutting began.
-  apart: Map<Size, Id> = Map(),
+  // The groups that get pieces of their own, as was settled before the cutting began.
+  apart: Map<Size, StandIn> = Map(),
+  // Those of them that have slots, by the path of their base.
+  slotted: Map<Text, List<Size>> = Map(),
+  // The paths of the lists and objects that have such a base inside.
+  above_bases: Set<Text> = Set(),
   // The groups whose values the cutting has put in different pieces.
   scattered: Set<Size> = Set(),
 }
@@ -35,26 +43,73 @@ fn Entry.of_text(text: Str) -> Entry { Entry { draft: Draft { text: json.quote(t
 //
 // A group is cheapest where it is, so the first attempt leaves them all in place. Any that end up
 // scattered get a piece each, and it starts again. Those can't be scattered twice, so this ends.
+//
+// Slots are never the reason for a refusal. A tight limit may have no room for their counts, and a
+// measure may find a group larger in their order, so a refusal starts it all again with links.
 pub fn cut_record(record: Tree, groups: Groups, rules: Rules) -> (Id, Pile) fails Refusal {
-  var apart = Set<Size>()
+  var apart = Set<Size>(), may_use_slots = true
   loop {
     var cutter = Cutter { pile: Pile(rules), groups }
-    for group in apart { cutter.set_apart(group) }
-    root = cutter.store(cutter.cut(record, ""), "")
+    root = {
+      for group in apart { cutter.set_apart(group, may_use_slots) }
+      cutter.store(cutter.cut(record, ""), "")
+    } catch refusal {
+      if cutter.slotted.is_empty() { fail refusal }
+      may_use_slots = false
+      apart.clear()
+      continue
+    }
+
     if cutter.scattered.is_empty() { return (root, cutter.pile) }
     apart.add_all(cutter.scattered)
   }
 }
 
-fn Cutter.set_apart(edit self, number: Size) fails Refusal {
+fn Cutter.set_apart(edit self, number: Size, may_use_slots: Bool) fails Refusal {
   group = @groups.all[number]
-  piece = Piece(format.list(group.values.map(value => value[..])))
-  @apart[number] = piece.id
+  body = format.list(group.values.map(value => value[..]))
+  if not @fits(body) { fail :inseparable(group.paths) }
+  if may_use_slots and group.values.size > most_links {
+    @apart[number] = :slots
+    @slotted.get_or_insert(group.origin.base, []).push(number)
+    for path in pointer.ancestors(group.origin.base) { @above_bases.add(path) }
+  } else {
+    @apart[number] = :links(@store_group(group, body))
+  }
+}
+
+fn Cutter.store_group(edit self, group: Group, take body: Text) -> Id fails Refusal {
+  piece = Piece(body)
+  id = piece.id
   if not @pile.add(piece) { fail :inseparable(group.paths) }
+  id
 }
 
 // Moves parts of a value out until the rest would fit in a piece of its own, and returns the rest.
 fn Cutter.cut(edit self, value: Tree, path: Str) -> Draft fails Refusal {
+  rest = @cut_to_fit(value, path)
+  if @slotted.has(path) { @fill_slots(rest, path) } else { rest }
+}
+
+// Stores the groups that have this base, now that the order of their slots is known, and names
+// their pieces around the value.
+fn Cutter.fill_slots(edit self, value: Draft, path: Str) -> Draft fails Refusal {
+  positions = value.slot_positions()
+  var pieces = Map<Label, Id>()
+  for number in copy @slotted[path] {
+    group = @groups.all[number]
+    label = group.origin.hint
+    body = format.list(positions[label].map(at => group.values[at][..]))
+    pieces[label] = @store_group(group, body)
+  }
+
+  var filled = draft.with_groups(pieces, value)
+  if not @fits(filled.text) { filled = draft.with_groups(pieces, @move_out(value, path)) }
+  if not @fits(filled.text) { fail :no_room_for_links(path) }
+  filled
+}
+
+fn Cutter.cut_to_fit(edit self, value: Tree, path: Str) -> Draft fails Refusal {
   if @whole(value, path) is some(whole) { return whole }
   if @groups.membership(path) is some(member) {
     if @apart.has(member.group) { fail :no_room_for_links(path) }
@@ -69,8 +124,9 @@ fn Cutter.cut(edit self, value: Tree, path: Str) -> Draft fails Refusal {
   }
 }
 
-// Returns the value uncut, if it fits.
+// Returns the value uncut, if it fits and `cut` has no slots to fill further in.
 fn Cutter.whole(self, value: Tree, path: Str) -> Draft? {
+  if @above_bases.has(path) { return none }
   whole = draft.write(value, path, @groups, @apart)
   if @fits(whole.text) { whole } else { none }
 }
@@ -94,7 +150,7 @@ fn Cutter.pack(edit self, take entries: List<Entry>, path: Str, wrap: fn(Str) ->
     var sequence = Sequence()
     for entry in entries { sequence.push("{entry.draft.text},") }
     all = wrap(list_of(sequence, Run { from: 0, to: entries.size }))
-    if @fits(all) { return Draft { text: all, groups: groups_in(entries) } }
+    if @fits(all) { return Draft { text: all, marks: marks_in(entries) } }
 
     var remaining = List<Entry>(), has_moved_any = false
     for run in sequence.divide(run => @fits(list_of(sequence, run))) {
@@ -118,14 +174,15 @@ fn Cutter.move_range(edit self, entries: [Entry], body: Str, path: Str) -> Entry
   if entries is [only] and only.is_range { return none }
   count = entries.sum(entry => entry.count)
   from = entries[0].from
-  text = format.range(Piece(body).id, count, from)
-  if not @is_smaller("[{text}]", body) { return none }
+  moved = Draft { text: body, marks: marks_in(entries) }
+  link = draft.range(Piece(body).id, count, from, moved)
+  if not @is_smaller("[{link.text}]", body) { return none }
 
-  _ = @store(Draft { text: body, groups: groups_in(entries) }, path)
-  Entry { draft: Draft { text }, count, is_range: true, from }
+  _ = @store(moved, path)
+  Entry { draft: link, count, is_range: true, from }
 }
 
-fn groups_in(entries: [Entry]) -> List<Size> { entries.flat_map(entry => entry.draft.groups) }
+fn marks_in(entries: [Entry]) -> List<Mark> { entries.flat_map(entry => entry.draft.marks) }
 
 // Each entry in the sequence ends with a comma.
 fn list_of(sequence: Sequence, run: Run) -> Text { "[{sequence.text_of(run).trim_suffix(",")}]" }
@@ -155,9 +212,9 @@ fn Cutter.cut_object(edit self, fields: json.Fields, path: Str) -> Draft fails R
 fn Cutter.members_to_move(self, names: [Text], values: [Draft]) -> List<Int>? {
   var large = List<Int>(), remaining = List<Draft>()
   for at, value in values {
-    if @is_large(value.text) {
+    if @is_large(value) {
       large.push(at)
-      remaining.push(Draft { text: format.link(Piece(value.text).id) })
+      remaining.push(draft.link(Piece(value.text).id, value))
     } else {
       remaining.push(value)
     }
@@ -196,7 +253,7 @@ fn Cutter.cut_wide_object(edit self, names: [Text], values: [Draft], path: Str) 
 // Returns a wide object's list of names, or a link to it, which leaves room for the members' links.
 fn Cutter.cut_order(edit self, names: [Text], path: Str) -> Draft fails Refusal {
   order = @pack(names.map(name => Entry.of_text(name)), path, list => list)
-  if @is_large(order.text) { @move_out(order, path) } else { order }
+  if @is_large(order) { @move_out(order, path) } else { order }
 }
 
 // The shortest start of `name` that sorts after `previous`. It keeps long names out of links.
@@ -212,8 +269,9 @@ fn separator(previous: Str, name: Str) -> Text {
 
 // Whether a value deserves a piece to itself. It has to fill a quarter of one, and be larger than
 // the link that would replace it.
-fn Cutter.is_large(self, value: Str) -> Bool {
-  @size(value) > @pile.rules.limit / 4 and @is_smaller(format.link(Piece(value).id), value)
+fn Cutter.is_large(self, value: Draft) -> Bool {
+  @size(value.text) > @pile.rules.limit / 4
+    and @is_smaller(draft.link(Piece(value.text).id, value).text, value.text)
 }
 
 // Bytes break a tie, or a measure in whole blocks would never see what a link saves.
@@ -221,14 +279,17 @@ fn Cutter.is_smaller(self, a: Str, b: Str) -> Bool { (@size(a), a.size) < (@size
 
 // Gives a value a piece to itself, and returns the link that replaces it.
 fn Cutter.move_out(edit self, value: Draft, path: Str) -> Draft fails Refusal {
-  Draft { text: format.link(@store(value, path)) }
+  draft.link(@store(value, path), value)
 }
 
 // Every piece that holds a part of the record in its own place is made here, so this sees each cut
 // that scatters a group.
 fn Cutter.store(edit self, body: Draft, path: Str) -> Id fails Refusal {
   var counts = Map<Size, Int>()
-  for group in body.groups { counts.increment(group) }
+  for mark in body.marks {
+    if mark is :in_place(group) { counts.increment(group) }
+  }
+
   for group, count in counts {
     if count != @groups.all[group].paths.size { @scattered.add(group) }
   }

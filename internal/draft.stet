@@ -1,17 +1,27 @@
 // Writes a value that hasn't been given a piece yet, and notes which groups it has values of.
 
 import json { Tree }
-import ./format
+import ./format { Label, SlotCounts }
 import ./groups { Groups }
 import ./piece { Id }
 import ./pointer
 
-// A group is listed once for each of its values that's in the text itself, and not behind a link.
-pub data Draft { text: Text, groups: List<Size> = [] }
+// The marks are in the order that their values are stored.
+pub data Draft { text: Text, marks: List<Mark> = [] }
+
+// One of a group's values.
+pub type Mark =
+  // It's in the text itself, and not behind a link.
+  | in_place(group: Size)
+  // It has a slot, in the text or behind a link, and the group's piece is yet to be named.
+  | slot(label: Label, position: Size)
+
+// What's written in place of the values of a group that has a piece of its own.
+pub type StandIn = links(Id) | slots
 
 // Returns a text that was made from these parts.
 fn Draft.of(take text: Text, parts: [Draft]) -> Draft {
-  Draft { text, groups: parts.flat_map(part => part.groups) }
+  Draft { text, marks: parts.flat_map(part => part.marks) }
 }
 
 pub fn object(names: [Text], values: [Draft]) -> Draft {
@@ -19,15 +29,53 @@ pub fn object(names: [Text], values: [Draft]) -> Draft {
 }
 
 pub fn pair(name: Str, value: Draft) -> Draft {
-  Draft { text: format.pair(name, value.text), groups: value.groups }
+  Draft { text: format.pair(name, value.text), marks: value.marks }
 }
 
+// Returns what replaces a value once it's the piece with this id.
+pub fn link(id: Id, value: Draft) -> Draft {
+  Draft { text: format.link(id, value.slot_counts()), marks: value.slots() }
+}
+
+// The same, for a list of `count` items that's a range of a longer one.
+pub fn range(id: Id, count: Size, from: Text?, list: Draft) -> Draft {
+  Draft { text: format.range(id, count, from, list.slot_counts()), marks: list.slots() }
+}
+
+// Names the pieces that fill the value's slots with these labels.
+pub fn with_groups(pieces: Map<Label, Id>, value: Draft) -> Draft {
+  Draft {
+    text: format.with_groups(pieces, value.text),
+    marks: value.marks.filter(mark => not (mark is :slot(label, _) and pieces.has(label))),
+  }
+}
+
+// For each label, the positions in its Group of the values that belong in its slots.
+pub fn Draft.slot_positions(self) -> Map<Label, List<Size>> {
+  var positions = Map<Label, List<Size>>()
+  for mark in @marks {
+    if mark is :slot(label, position) { positions.get_or_insert(label, []).push(position) }
+  }
+
+  positions
+}
+
+fn Draft.slot_counts(self) -> SlotCounts {
+  @slot_positions().map((label, positions) => (label, positions.size))
+}
+
+fn Draft.slots(self) -> List<Mark> { @marks.filter(mark => mark is :slot(_, _)) }
+
 // Writes the value at `path` without cutting it. `apart` has the groups that have pieces of their
-// own, whose values are written as links.
-pub fn write(value: Tree, path: Str, groups: Groups, apart: Map<Size, Id>) -> Draft {
+// own.
+pub fn write(value: Tree, path: Str, groups: Groups, apart: Map<Size, StandIn>) -> Draft {
   membership = groups.membership(path)
-  if membership is some(member) and apart.get(member.group) is some(id) {
-    return Draft { text: format.item_link(id, member.position) }
+  if membership is some(member) and apart.get(member.group) is some(stand_in) {
+    label = groups.all[member.group].origin.hint
+    return match stand_in {
+      :links(id) => Draft { text: format.item_link(id, member.position) }
+      :slots => Draft { text: format.slot(label), marks: [:slot(label, member.position)] }
+    }
   }
 
   match value {
@@ -51,7 +99,7 @@ pub fn write(value: Tree, path: Str, groups: Groups, apart: Map<Size, Id>) -> Dr
     else => {
       var draft = Draft { text: "" }
       format.write(edit draft.text, value)
-      if membership is some(member) { draft.groups.push(member.group) }
+      if membership is some(member) { draft.marks.push(:in_place(member.group)) }
       draft
     }
   }

@@ -43,7 +43,7 @@ pub type Node =
   | item_link(Id, Size)
   | with_groups(groups: List<(Label, Id)>, inner: Frozen<Node>)
   | slot(Label)
-  | range(Range)
+  | range(Box<Range>)
   | wide_object(members: List<Node>, order: Node?)
   | long_text(parts: List<Node>)
 
@@ -100,16 +100,33 @@ pub fn object(names: [Text], values: [Str]) -> Text {
   out + "}"
 }
 
-pub fn link(id: Id) -> Text { json.object().put("$link", id).finish() }
+pub fn link(id: Id, slots: [(Label, Size)]) -> Text {
+  finish_link(json.object().put("$link", id), slots)
+}
 
 pub fn item_link(id: Id, item: Size) -> Text {
   json.object().put("$link", id).put("item", item).finish()
 }
 
-pub fn range(id: Id, count: Size, from: Text?) -> Text {
+pub fn with_groups(groups: Map<Label, Id>, value: Str) -> Text {
+  var ids = json.object()
+  for label, id in groups { ids = ids.put("{label}", id) }
+  "\{\"$groups\":{ids.finish()},\"in\":{value}}"
+}
+
+pub fn slot(label: Label) -> Text { json.object().put("$slot", label).finish() }
+
+pub fn range(id: Id, count: Size, from: Text?, slots: [(Label, Size)]) -> Text {
   var marker = json.object().put("$range", id).put("count", count)
   if from is some(name) { marker = marker.put("from", name) }
-  marker.finish()
+  finish_link(marker, slots)
+}
+
+fn finish_link(take marker: json.Writer, slots: [(Label, Size)]) -> Text {
+  if slots.is_empty() { return marker.finish() }
+  var counts = json.object()
+  for (label, count) in slots { counts = counts.put("{label}", count) }
+  marker.object("slots", counts).finish()
 }
 
 pub fn pair(name: Str, value: Str) -> Text { "[{json.quote(name)},{value}]" }
@@ -179,12 +196,12 @@ fn decode_marker(name: Str, source: json.Node) -> Node {
       inner: Frozen.of(decode_node(source.get("in") else fail ReadError.malformed)),
     )
     "$slot" => :slot(decode_size(source.at(name)))
-    "$range" => :range(Range {
+    "$range" => :range(Box.of(Range {
       id: decode_id(source.at(name)),
       count: decode_size(source.at("count")),
       from: source.at("from").opt_text(),
       slots: decode_slots(source),
-    })
+    }))
     "$object" => :wide_object(
       members: decode_list(source.at(name)),
       order: if source.get("order") is some(order) { decode_node(order) } else { none },
