@@ -3,7 +3,7 @@
 import json { Tree }
 import random
 import splitter { Rules }
-import ../helpers { prices }
+import ../helpers { order_of, prices }
 
 const limit = 4000
 const line_count = 700
@@ -94,4 +94,25 @@ test "hints add a few writes to an edit, however many pieces their values are sp
   // other places with hints, so it's allowed one piece for that too.
   hinted = writes(record, edits, Rules { limit, inseparable: hints_for(ties) })
   expect hinted <= writes(record, edits, Rules { limit }) + 4 * edits.size
+}
+
+// Once their prices have moved out, these are the same for hundreds of lines on end.
+fn plain_line(product: Str, edit rng: random.Rng) -> Tree {
+  json.from_members([
+    ("note", :text(product.pad_end(150))),
+    ("is_gift", :bool(rng.below(300) == 0)),
+    ("price", json.from_int(100 + rng.below(900))),
+  ])
+}
+
+test "hints add a few writes if the lines differ in little but their inseparable values" {
+  seed: u64 = each(0, 1, 2, 3, 4, 5)
+  product = "p{seed}"
+  var rng = random.new(seed)
+  lines = List.filled_by(10_000, _ => plain_line(product, edit rng))
+  record = order_of(:list(lines))
+  edits = [order_of(:list([plain_line(product, edit rng)] + lines)), order_of(:list(lines[1..]))]
+
+  hinted = writes(record, edits, Rules { limit: 64_000, inseparable: [prices] })
+  expect hinted <= writes(record, edits, Rules { limit: 64_000 }) + 4 * edits.size
 }
