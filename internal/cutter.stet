@@ -39,6 +39,12 @@ data Entry {
 
 fn Entry.of_text(text: Str) -> Entry { Entry { draft: Draft { text: json.quote(text) } } }
 
+// Items that differ only in their slots' values have the same text, which alone would give the cuts
+// nothing to hold on to. A range's link has an id for that.
+fn Entry.salt(self) -> u64 {
+  if @is_range { 0 } else { @draft.slots_hash() }
+}
+
 // Returns the root's id, and all of the pieces.
 //
 // A group is cheapest where it is, so the first attempt leaves them all in place. Any that end up
@@ -148,7 +154,7 @@ fn Cutter.pack(edit self, take entries: List<Entry>, path: Str, wrap: fn(Str) ->
     fails Refusal {
   loop {
     var sequence = Sequence()
-    for entry in entries { sequence.push("{entry.draft.text},") }
+    for entry in entries { sequence.push("{entry.draft.text},", entry.salt()) }
     all = wrap(list_of(sequence, Run { from: 0, to: entries.size }))
     if @fits(all) { return Draft { text: all, marks: marks_in(entries) } }
 

@@ -1,8 +1,9 @@
 // Writes a value that hasn't been given a piece yet, and notes which groups it has values of.
 
 import json { Tree }
+import xxh
 import ./format { Label, SlotCounts }
-import ./groups { Groups }
+import ./groups { Group, Groups }
 import ./piece { Id }
 import ./pointer
 
@@ -14,7 +15,7 @@ pub type Mark =
   // It's in the text itself, and not behind a link.
   | in_place(group: Size)
   // It has a slot, in the text or behind a link, and the group's piece is yet to be named.
-  | slot(label: Label, position: Size)
+  | slot(label: Label, position: Size, hash: u64)
 
 // What's written in place of the values of a group that has a piece of its own.
 pub type StandIn = links(Id) | slots
@@ -32,6 +33,14 @@ pub fn pair(name: Str, value: Draft) -> Draft {
   Draft { text: format.pair(name, value.text), marks: value.marks }
 }
 
+fn slot(group: Group, position: Size) -> Draft {
+  label = group.origin.hint
+  Draft {
+    text: format.slot(label),
+    marks: [:slot(label, position, xxh.xxh64(group.values[position]))],
+  }
+}
+
 // Returns what replaces a value once it's the piece with this id.
 pub fn link(id: Id, value: Draft) -> Draft {
   Draft { text: format.link(id, value.slot_counts()), marks: value.slots() }
@@ -46,7 +55,7 @@ pub fn range(id: Id, count: Size, from: Text?, list: Draft) -> Draft {
 pub fn with_groups(pieces: Map<Label, Id>, value: Draft) -> Draft {
   Draft {
     text: format.with_groups(pieces, value.text),
-    marks: value.marks.filter(mark => not (mark is :slot(label, _) and pieces.has(label))),
+    marks: value.marks.filter(mark => not (mark is :slot(label, _, _) and pieces.has(label))),
   }
 }
 
@@ -54,27 +63,36 @@ pub fn with_groups(pieces: Map<Label, Id>, value: Draft) -> Draft {
 pub fn Draft.slot_positions(self) -> Map<Label, List<Size>> {
   var positions = Map<Label, List<Size>>()
   for mark in @marks {
-    if mark is :slot(label, position) { positions.get_or_insert(label, []).push(position) }
+    if mark is :slot(label, position, _) { positions.get_or_insert(label, []).push(position) }
   }
 
   positions
+}
+
+// A hash of the values that belong in its slots, or 0 if it has none.
+pub fn Draft.slots_hash(self) -> u64 {
+  var total: u64 = 0
+  for mark in @marks {
+    if mark is :slot(_, _, hash) { total = total *% 31 +% hash }
+  }
+
+  total
 }
 
 fn Draft.slot_counts(self) -> SlotCounts {
   @slot_positions().map((label, positions) => (label, positions.size))
 }
 
-fn Draft.slots(self) -> List<Mark> { @marks.filter(mark => mark is :slot(_, _)) }
+fn Draft.slots(self) -> List<Mark> { @marks.filter(mark => mark is :slot(_, _, _)) }
 
 // Writes the value at `path` without cutting it. `apart` has the groups that have pieces of their
 // own.
 pub fn write(value: Tree, path: Str, groups: Groups, apart: Map<Size, StandIn>) -> Draft {
   membership = groups.membership(path)
   if membership is some(member) and apart.get(member.group) is some(stand_in) {
-    label = groups.all[member.group].origin.hint
     return match stand_in {
       :links(id) => Draft { text: format.item_link(id, member.position) }
-      :slots => Draft { text: format.slot(label), marks: [:slot(label, member.position)] }
+      :slots => slot(groups.all[member.group], member.position)
     }
   }
 

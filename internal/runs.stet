@@ -8,7 +8,9 @@
 import xxh
 
 // Entries of text, end to end. `starts` has where each one starts, and then where the text ends.
-pub type Sequence { text: Text, starts: List<Size> } where starts.size > 0
+// `salts` has, by position, what else sets an entry apart from one with the same text.
+pub type Sequence { text: Text, starts: List<Size>, salts: Map<Size, u64> = Map() }
+  where starts.size > 0
 
 // The entries from..to.
 pub data Run { from: Size, to: Size }
@@ -31,7 +33,8 @@ pub fn Sequence.of_chars(text: Str) -> Sequence {
   Sequence { text, starts }
 }
 
-pub fn Sequence.push(edit self, entry: Str) {
+pub fn Sequence.push(edit self, entry: Str, salt: u64 = 0) {
+  if salt != 0 { @salts[@size()] = salt }
   @text.add(entry)
   @starts.push(@text.size)
 }
@@ -97,7 +100,8 @@ fn Sequence.shortened(self, run: Run) -> Run {
 
 fn Sequence.hash_before(self, gap: Size) -> u64 {
   end = @starts[gap]
-  xxh.xxh64(@text.bytes[min(@starts[gap - 1], max(end - context_bytes, 0))..end])
+  context = @text.bytes[min(@starts[gap - 1], max(end - context_bytes, 0))..end]
+  xxh.xxh64(context, @salts.get(gap - 1) else 0)
 }
 
 spec fn covers(runs: [Run], count: Int) -> Bool {
