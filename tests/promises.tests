@@ -108,3 +108,37 @@ test "inseparable fields are in one piece, unless they're too large" (seed: u64,
     }
   }
 }
+
+// Each hint takes numbers from all over some part of the record, so groups interleave and nest.
+test "every path reads its own value, however many groups are spread around it" (
+  seed: u64,
+  limit: Limit,
+  measure: Measure,
+) {
+  var maker = Maker(seed), hints = List<List<Spot>>(), taken = Set<Text>()
+  record = maker.value(4000)
+  spots = Spot { path: "", value: record }.all_within()
+  large = spots.filter(spot => spot.value.json().size > 200)
+  for _ in 0..1 + maker.rng.below(4) {
+    part = maker.rng.choice(large) else break
+    var free =
+      part.all_within().filter(spot => spot.value is :number(_) and not taken.has(spot.path))
+    maker.rng.shuffle(edit free)
+    free.truncate(maker.rng.below(30))
+    for spot in free { taken.add(spot.path) }
+    hints.push(free)
+  }
+
+  inseparable = hints.map(tied => tied.map(spot => spot.path))
+  cut = splitter.split(record, Rules { limit, measure: size_by(_, measure), inseparable })
+  expect restored(cut) == record.json() and cut.pieces_for("").size == cut.pieces.size
+  ids = cut.pieces.keys()
+  for at, body in bodies(cut) { expect not ids[at..].any(id => body.contains(id)) }
+  for tied in hints {
+    expect bodies(cut).any(body => tied.all(spot => body.contains(spot.value.json())))
+  }
+
+  for spot in spots {
+    expect splitter.read(cut.root, spot.path, id => cut.body(id)) == spot.value
+  }
+}

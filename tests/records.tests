@@ -71,6 +71,11 @@ pub fn numbers_in(value: Tree) -> List<Text> {
   children(Spot { path: "", value }).flat_map(child => numbers_in(child.value))
 }
 
+// A spot, and every one inside it.
+pub fn Spot.all_within(self) -> List<Spot> {
+  [self] + children(self).flat_map(child => child.all_within())
+}
+
 fn children(spot: Spot) -> List<Spot> {
   var found = List<Spot>()
   if spot.value is :list(items) {
