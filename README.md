@@ -58,10 +58,13 @@ A record is a `json.Tree`, and a path is a JSON Pointer, such as `/orders/3/tota
 - A piece's id is the SHA-256 of its body, so store the body as an exact string. A store that reformats JSON breaks it.
 - Two records with a part in common get the same id for it. That's why the keys above start with the record's own: otherwise deleting one record's old pieces could break another.
 - Let one writer at a time save a record. A reader that's still on the old root gets `missing` once its pieces are deleted, and should start again from the new root.
+- Update readers before writers. A copy of the package that doesn't know slots (below) reports a piece that has them as `malformed`.
 - A link takes about 100 bytes, so a limit under about 300 may be refused. A record may be 256 levels deep.
 
 ## How it cuts
-Whatever fits stays whole. An object that doesn't fit loses its largest members first. A long list, a wide object or a long string is cut into ranges, at places chosen by their contents, so the same record and rules always give the same pieces. Those are about 70% full. An edit usually rewrites the piece that it's in and those that lead to it, which is two or three at a limit like 400 KB, and now and then a few neighbors. internal/format.stet describes the bodies.
+Whatever fits stays whole. An object that doesn't fit loses its largest members first. A long list, a wide object or a long string is cut into ranges, at places chosen by their contents, so the same record and rules always give the same pieces. Those are about 70% full. An edit usually rewrites the piece that it's in and those that lead to it, which is two or three at a limit like 400 KB, and now and then a few neighbors.
+
+Inseparable values that a cut would part move to a piece of their own. If there are more than two, each leaves a slot that doesn't name that piece. So changing, adding or removing one writes about as much as it would without the hint, plus that piece and those that lead to it. NOTES.md has the two exceptions, which are very tight limits and edits that join or part two hints' values. internal/format.stet describes the bodies.
 
 On one core, 5 MB takes about 0.2 s to split and 0.05 s to read, and 100 MB takes 3 to 9 s to split. Splitting takes longer if the oversized part is deep, since it's measured again at each level.
 
@@ -73,4 +76,4 @@ On one core, 5 MB takes about 0.2 s to split and 0.05 s to read, and 100 MB take
 
 **Checked on every call:** `split` reassembles its own pieces, and panics unless that gives exactly the record.
 
-**Only tested,** on examples and generated records: that inseparable fields share a piece, that a record which could be cut isn't refused, that `read` finds the right value, that a path's pieces are enough and none is spare, that pieces come in a safe order to write, and that an edit rewrites few. The last is an average and not a guarantee.
+**Only tested,** on examples and generated records: that inseparable fields share a piece, that a record which could be cut isn't refused, that `read` finds the right value, that a path's pieces are enough and none is spare, that pieces come in a safe order to write, and that an edit rewrites few, with or without hints. The last is an average and not a guarantee.
