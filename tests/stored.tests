@@ -1,0 +1,81 @@
+// Versions that an earlier copy of the package stored. Stores hold pieces like these, so never make
+// them again: when the format grows, add a version.
+//
+// NAME.txt has one body on each line, and NAME.json has the record that was split.
+
+import codec
+import json { Tree }
+import sha256
+import splitter { Id, ReadError }
+import ../helpers { parse }
+import ./records { Spot }
+
+const files = embed "stored/"
+
+// The first two were split at a limit of 400, and the others at 500. In "slots-in-lists", a group
+// for each order lies inside one that spans them all, and a pair of values has links.
+const roots: List<(Text, Id)> = [
+  ("long-text", "8dd9f424c696900d5abe4f541c46f0836cd9fc1f67d55c5989fb4ddaa4c950d8"),
+  ("wide-objects", "2c7393f786ca8e41061fc69a38362f86b9f9e11e780446c741a56c5a60b3c076"),
+  ("slots-in-lists", "6fdca3fbbbabb56396aa351cd908dfa69c233405054a3de6a36c941aac696476"),
+  ("slots-in-wide-object", "2f40943ce51e32ea78bea6264f9dee29e7fc25031a91dd767a17902f10226496"),
+]
+
+fn file(name: Str) -> Text {
+  (_, bytes) = files.first_where(((other, _)) => other == name) else panic("no file {name}")
+  bytes.trim().utf8_lossy()
+}
+
+fn store_of(name: Str) -> Map<Text, Text> {
+  Map.of(file("{name}.txt").lines(), body => (codec.hex(sha256.sha256(body)), Text(body)))
+}
+
+test "a stored version reads back whole, from all of its pieces" {
+  (name, root) = roots[each(0..roots.size)]
+  store = store_of(name)
+  expect splitter.reassemble(root, id => store.get(id)).json() == file("{name}.json")
+  expect splitter.pieces_for(root, "", id => store.get(id)).size == store.size
+}
+
+test "each path of a stored version reads back from the pieces that are named for it" {
+  (name, root) = roots[each(0..roots.size)]
+  store = store_of(name)
+  for spot in Spot { path: "", value: parse(file("{name}.json")) }.all_within() {
+    needed = splitter.pieces_for(root, spot.path, id => store.get(id))
+    expect splitter.read(root, spot.path, id => if needed.has(id) { store.get(id) } else { none })
+      == spot.value
+    expect splitter.read(root, "{spot.path}/nowhere", id => store.get(id)) is none
+  }
+}
+
+// Reads from a store that has something else under one id.
+fn reassemble_with(store: Map<Text, Text>, root: Id, replaced: Id, body: Text?) -> Tree {
+  splitter.reassemble(root, id => if id == replaced { body } else { store.get(id) })
+}
+
+test "each piece of a stored version is reported if it's lost, or replaced by another" {
+  (name, root) = roots[each(0..roots.size)]
+  store = store_of(name)
+  for lost in splitter.pieces_for(root, "", id => store.get(id)) {
+    other = store.values().first_where(body => body != store[lost]) else panic("it has several")
+    expect reassemble_with(store, root, lost, none) fails ReadError.missing(lost)
+    expect reassemble_with(store, root, lost, other) fails ReadError.mismatched(lost)
+  }
+}
+
+test "the stored versions have every part of the format" {
+  part = each(
+    "$link",
+    "item",
+    "$groups",
+    "$slot",
+    "slots",
+    "$range",
+    "$object",
+    "from",
+    "order",
+    "$text",
+    "$$range",
+  )
+  expect roots.any(((name, _)) => file("{name}.txt").contains("\"{part}\":"))
+}
