@@ -20,6 +20,7 @@
 ## Other rules
 - A number or a field's name is never cut, so one that's over the limit is refused.
 - A wide object may be refused if its names share a start of nearly half the limit, since its links have to tell them apart.
+- Ranges nest at most 998 deep. A measure that lets so little share a piece that a list needs more gets `no_room_for_links`.
 - A hint's path that the record doesn't have is skipped, so that hints can name optional fields. One that isn't a JSON Pointer fails with `InvalidPath`.
 - Hints that share a value, or of which one names a value inside the other's, are joined into one.
 - In a hint, `*` is always a wildcard, and matches a field named `*` along with the rest. In a path to read, it's only that name.

@@ -166,6 +166,25 @@ test "the deepest record comes back, whatever is cut at each level" {
 
 fn read_json(cut: Split, path: Str) -> Text? { read(cut.root, path, id => cut.body(id))?.json() }
 
+// Lets an item share a piece only with the list's last item, or with the range that leads to it. So
+// each item needs one more level of ranges than the one before.
+fn chained(body: Str) -> Int {
+  if not body.starts_with("[0,") { return 0 }
+  if body == "[0,1]" or body.starts_with(`[0,{`) { 1 } else { 2 }
+}
+
+test "ranges nest as deep as a reader follows them, and a record that needs more is refused" {
+  set_time_limit(120s)
+  rules = Rules { limit: 1, measure: chained }
+  deepest = "[" + "0,".repeat(999) + "1]"
+  cut = split(parse(deepest), rules)
+  expect restored(cut) == deepest and read_json(cut, "/999") == "1"
+  expect cut.pieces_for("/999").size == 999
+
+  deeper = "[" + "0,".repeat(each(1000, 1001)) + "1]"
+  expect split(parse(deeper), rules) fails Refusal.no_room_for_links("")
+}
+
 test "a path needs only the pieces on its way" {
   names = List.filled_by(300, at => "n{at * 7 % 300}")
   cut = split_json(`{"id":7,"list":` + numbers(1000) + `,"map":` + object_of(names) + "}", 2000)

@@ -3,7 +3,7 @@
 
 import json { Tree }
 import ./draft { Draft, Mark, StandIn }
-import ./format { Label }
+import ./format { Label, max_range_depth }
 import ./groups { Group, Groups }
 import ./piece { Id, Piece }
 import ./pile { Pile }
@@ -32,17 +32,20 @@ type Cutter {
 data Entry {
   draft: Draft,
   count: Size = 1,
-  is_range: Bool = false,
+  // How many ranges lie between it and its deepest item.
+  depth: Size = 0,
   // Among a wide object's members, the "from" of a range that starts here.
   from: Text? = none,
 }
+
+fn Entry.is_range(self) -> Bool { @depth > 0 }
 
 fn Entry.of_text(text: Str) -> Entry { Entry { draft: Draft { text: json.quote(text) } } }
 
 // Items that differ only in their slots' values have the same text, which alone would give the cuts
 // nothing to hold on to. A range's link has an id for that.
 fn Entry.salt(self) -> u64 {
-  if @is_range { 0 } else { @draft.slots_hash() }
+  if @is_range() { 0 } else { @draft.slots_hash() }
 }
 
 // Returns the root's id, and all of the pieces.
@@ -175,9 +178,11 @@ fn Cutter.pack(edit self, take entries: List<Entry>, path: Str, wrap: fn(Str) ->
   }
 }
 
-// Gives these entries a piece and returns its link, unless that would save nothing.
+// Gives these entries a piece and returns its link, unless that would save nothing, or put an item
+// too deep to be read.
 fn Cutter.move_range(edit self, entries: [Entry], body: Str, path: Str) -> Entry? fails Refusal {
-  if entries is [only] and only.is_range { return none }
+  if entries is [only] and only.is_range() { return none }
+  if entries.any(entry => entry.depth >= max_range_depth) { return none }
   count = entries.sum(entry => entry.count)
   from = entries[0].from
   moved = Draft { text: body, marks: marks_in(entries) }
@@ -185,7 +190,8 @@ fn Cutter.move_range(edit self, entries: [Entry], body: Str, path: Str) -> Entry
   if not @is_smaller("[{link.text}]", body) { return none }
 
   _ = @store(moved, path)
-  Entry { draft: link, count, is_range: true, from }
+  depth = entries.map(entry => entry.depth).max() else panic("a run has an entry")
+  Entry { draft: link, count, depth: depth + 1, from }
 }
 
 fn marks_in(entries: [Entry]) -> List<Mark> { entries.flat_map(entry => entry.draft.marks) }

@@ -34,6 +34,9 @@ import ./pointer
 // takes at most two levels of JSON.
 const max_nesting = 800
 
+// How many ranges a split may put between a list and one of its items. A reader recurses on them.
+pub const max_range_depth = 998
+
 // A body, or a part of one, as it was read.
 pub type Node =
   | scalar(Tree)

@@ -1,7 +1,7 @@
 // Follows links to read a stored record. Every body that a store returns goes through `open`.
 
 import json { Tree }
-import ./format { Label, Node, Range, SlotCounts }
+import ./format { Label, Node, Range, SlotCounts, max_range_depth }
 import ./piece { Id, ReadError }
 import ./pointer
 
@@ -162,7 +162,7 @@ fn Reader.item<E>(
   index: Size,
   fetch: fn(Id) -> Text? fails E,
 ) -> Node? {
-  max_depth max_steps
+  max_depth max_range_depth + 1
 
   var rest = index
   for entry in entries {
@@ -185,7 +185,7 @@ fn Reader.member<E>(
   name: Str,
   fetch: fn(Id) -> Text? fails E,
 ) -> Node? {
-  max_depth max_steps
+  max_depth max_range_depth + 1
 
   for at, entry in reverse entries {
     match entry {
@@ -245,7 +245,7 @@ fn Reader.expand_items<E>(
 }
 
 fn Reader.flatten<E>(edit self, range: Range, fetch: fn(Id) -> Text? fails E) -> List<Node> {
-  max_depth max_steps
+  max_depth max_range_depth + 1
 
   var items = List<Node>()
   for entry in take @open_range(range, fetch) {
