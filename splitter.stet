@@ -87,6 +87,9 @@ pub fn Split.changes_from(self, stored: [Id]) -> Changes {
 // Reads a whole record. `fetch` returns the body that's stored under an id, or none if there isn't
 // one. It's called once for each piece, and its own failure passes through.
 pub fn reassemble<E>(root: Id, fetch: fn(Id) -> Text? fails E) -> Tree fails E | ReadError {
+  // A piece that fails its check ends the read, and is never taken for an absent value.
+  claim every piece.verify(_, _) failed error { fails ReadError(error) } except [fetch]
+
   var reader = Reader()
   reader.read(root, [], fetch) else panic("every record has the empty path")
 }
@@ -95,6 +98,8 @@ pub fn reassemble<E>(root: Id, fetch: fn(Id) -> Text? fails E) -> Tree fails E |
 // needs. Returns none if the record has nothing there. A missing piece is a failure.
 pub fn read<E>(root: Id, path: Str, fetch: fn(Id) -> Text? fails E) -> Tree?
     fails E | ReadError | InvalidPath {
+  claim every piece.verify(_, _) failed error { fails ReadError(error) } except [fetch]
+
   var reader = Reader()
   reader.read(root, pointer.parse(path), fetch)
 }
@@ -103,6 +108,8 @@ pub fn read<E>(root: Id, path: Str, fetch: fn(Id) -> Text? fails E) -> Tree?
 // their links. The path "" gives every piece of the version.
 pub fn pieces_for<E>(root: Id, path: Str, fetch: fn(Id) -> Text? fails E) -> List<Id>
     fails E | ReadError | InvalidPath {
+  claim every piece.verify(_, _) failed error { fails ReadError(error) } except [fetch]
+
   var reader = Reader()
   _ = reader.read(root, pointer.parse(path), fetch)
   reader.ids()

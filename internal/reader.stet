@@ -1,12 +1,15 @@
-// Follows links to read a stored record. Every body that a store returns goes through `open`.
+// Follows links to read a stored record.
+//
+// A piece that fails its check ends the read with that error. The prover doesn't look inside a
+// recursive method, so each one repeats that claim.
 
 import json { Tree }
 import ./format { Label, Node, Range, SlotCounts, max_range_depth }
 import ./piece { Id, ReadError }
 import ./pointer
+import ./shelf { Shelf }
 
-// Remembers the pieces that it has opened, so that each is fetched once.
-pub type Reader { opened: Map<Id, Frozen<Node>> = Map(), cursors: Map<Label, Cursor> = Map() }
+pub type Reader { shelf: Shelf, cursors: Map<Label, Cursor> = Map() }
 
 // A group's piece, and how many of its slots lie before the place that's being read.
 data Cursor { group: Id, passed: Size = 0 }
@@ -15,10 +18,10 @@ data Cursor { group: Id, passed: Size = 0 }
 // three steps: its links, a wide object and a pair.
 const max_steps = 999
 
-pub fn Reader.new() -> Reader { Reader {} }
+pub fn Reader.new() -> Reader { Reader { shelf: Shelf() } }
 
 // The pieces that have been read, in the order that they were fetched.
-pub fn Reader.ids(self) -> List<Id> { @opened.keys() }
+pub fn Reader.ids(self) -> List<Id> { @shelf.ids() }
 
 // Returns the value at these steps from the root, or none if the record has nothing there.
 pub fn Reader.read<E>(edit self, root: Id, steps: [Text], fetch: fn(Id) -> Text? fails E) -> Tree?
@@ -32,15 +35,8 @@ pub fn Reader.read<E>(edit self, root: Id, steps: [Text], fetch: fn(Id) -> Text?
   }
 }
 
-fn Reader.open<E>(edit self, id: Id, fetch: fn(Id) -> Text? fails E) -> Frozen<Node> {
-  if @opened.get(id) is some(node) { return node }
-  node = Frozen.of(format.decode(piece.verify(id, fetch(id))))
-  @opened[id] = node
-  node
-}
-
 fn Reader.open_item<E>(edit self, id: Id, item: Size, fetch: fn(Id) -> Text? fails E) -> Node {
-  :list(items) = @open(id, fetch).value else fail ReadError.malformed
+  :list(items) = @shelf.open(id, fetch).value else fail ReadError.malformed
   items.get(item) else fail ReadError.malformed
 }
 
@@ -60,9 +56,11 @@ fn Reader.follow<E>(
 ) -> Frozen<Node> {
   max_depth max_steps
 
+  claim every piece.verify(_, _) failed error { fails ReadError(error) } except [fetch]
+
   match node.value {
     :link(id, slots) => {
-      target = @open(id, fetch)
+      target = @shelf.open(id, fetch)
       @check_slots(target.value, slots)
       @follow(target, fetch)
     }
@@ -76,7 +74,7 @@ fn Reader.follow<E>(
 
 // Returns a range's entries, which have to stand for as many items as its link says.
 fn Reader.open_range<E>(edit self, range: Range, fetch: fn(Id) -> Text? fails E) -> List<Node> {
-  target = @open(range.id, fetch)
+  target = @shelf.open(range.id, fetch)
   :list(entries) = target.value else fail ReadError.malformed
   if entries.sum(entry => i128(item_count(entry))) != range.count { fail ReadError.malformed }
   @check_slots(target.value, range.slots)
@@ -139,6 +137,8 @@ fn add_counts(more: [(Label, Size)], edit counts: Map<Label, Size>) fails ReadEr
 fn Reader.child<E>(edit self, node: Node, step: Str, fetch: fn(Id) -> Text? fails E) -> Node? {
   max_depth max_steps
 
+  claim every piece.verify(_, _) failed error { fails ReadError(error) } except [fetch]
+
   match node {
     :scalar(_) | :long_text(_) => none
     :link(_, _) | :with_groups(_, _) =>
@@ -164,6 +164,8 @@ fn Reader.item<E>(
 ) -> Node? {
   max_depth max_range_depth + 1
 
+  claim every piece.verify(_, _) failed error { fails ReadError(error) } except [fetch]
+
   var rest = index
   for entry in entries {
     if rest < item_count(entry) {
@@ -187,6 +189,8 @@ fn Reader.member<E>(
 ) -> Node? {
   max_depth max_range_depth + 1
 
+  claim every piece.verify(_, _) failed error { fails ReadError(error) } except [fetch]
+
   for at, entry in reverse entries {
     match entry {
       :list([:scalar(:text(other)), value]) => if other <= name {
@@ -207,6 +211,8 @@ fn Reader.member<E>(
 // Returns the value that a node stands for, with all of its links followed.
 fn Reader.expand<E>(edit self, node: Node, fetch: fn(Id) -> Text? fails E) -> Tree {
   max_depth max_steps
+
+  claim every piece.verify(_, _) failed error { fails ReadError(error) } except [fetch]
 
   match node {
     :scalar(value) => value
@@ -232,6 +238,8 @@ fn Reader.expand_items<E>(
   entries: [Node],
   fetch: fn(Id) -> Text? fails E,
 ) -> List<Tree> {
+  claim every piece.verify(_, _) failed error { fails ReadError(error) } except [fetch]
+
   var items = List<Tree>()
   for entry in entries {
     if entry is :range(range) {
@@ -246,6 +254,8 @@ fn Reader.expand_items<E>(
 
 fn Reader.flatten<E>(edit self, range: Range, fetch: fn(Id) -> Text? fails E) -> List<Node> {
   max_depth max_range_depth + 1
+
+  claim every piece.verify(_, _) failed error { fails ReadError(error) } except [fetch]
 
   var items = List<Node>()
   for entry in take @open_range(range, fetch) {

@@ -63,6 +63,21 @@ test "each piece of a stored version is reported if it's lost, or replaced by an
   }
 }
 
+data Offline {}
+
+test "a store's own failure at any piece reaches the caller" {
+  (name, root) = roots[each(0..roots.size)]
+  store = store_of(name)
+  for spot in Spot { path: "", value: parse(file("{name}.json")) }.all_within() {
+    for lost in splitter.pieces_for(root, spot.path, id => store.get(id)) {
+      expect splitter.read(root, spot.path, id => {
+        if id == lost { fail Offline {} }
+        store.get(id)
+      }) fails Offline {}
+    }
+  }
+}
+
 test "the stored versions have every part of the format" {
   part = each(
     "$link",

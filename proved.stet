@@ -1,0 +1,43 @@
+// Proves what each way to read does with a store's answers. A claim can't name the calls of a
+// closure, so here `fetch` asks a port, which may answer anything. Nothing builds this file, and
+// its functions are exports only because the rule below needs that.
+
+import ./internal/format
+import ./internal/piece
+import ./internal/shelf { Shelf }
+import ./splitter { Id, InvalidPath, ReadError }
+
+pub port Store {
+  get(id: Id) readonly -> Text?
+}
+
+// The store is asked only by `Shelf.open`, and `open` below says what that does with the answer.
+claim before Store.get(_) inside Shelf.open { not Store.get called }
+
+pub type Reading = whole | value_at(Text) | pieces_for(Text)
+
+export fn read(root: Id, reading: Reading) fails ReadError | InvalidPath {
+  // Nothing is decoded but what the store has just returned under that piece's own id.
+  claim before format.decode(opened) {
+    last Store.get(id) returned stored and id == opened.id and stored == opened.body
+  }
+
+  match reading {
+    :whole => _ = splitter.reassemble(root, id => Store.get(id))
+    :value_at(path) => _ = splitter.read(root, path, id => Store.get(id))
+    :pieces_for(path) => _ = splitter.pieces_for(root, path, id => Store.get(id))
+  }
+}
+
+export fn open(edit shelf: Shelf, id: Id) fails ReadError {
+  // Whatever the store returns is checked against the id that it was asked for.
+  claim after Store.get(asked) returned stored { piece.verify(asked, stored) called }
+
+  // It's asked for just the piece that's wanted, and only if that isn't on the shelf.
+  claim before Store.get(asked) { asked == id and not (old shelf).ids().has(id) }
+  claim if succeeds {
+    shelf.ids() == (old shelf).ids() + if Store.get called { [id] } else { [] }
+  }
+
+  _ = shelf.open(id, asked => Store.get(asked))
+}
