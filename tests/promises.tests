@@ -4,6 +4,7 @@ import json
 import splitter { ReadError, Rules, Split }
 import xxh
 import ../helpers { bodies, restored }
+import ./hints { as_stored, hints_for, is_together, joined_with, ties }
 import ./records { Maker, Spot, numbers_in }
 
 type Measure = bytes | characters | escaped | blocks | noisy
@@ -26,8 +27,9 @@ test "a record is never refused, its pieces fit, and it comes back" (
   seed: u64,
   limit: Limit,
   measure: Measure,
+  is_varied: Bool,
 ) {
-  var maker = Maker(seed)
+  var maker = Maker(seed, is_varied)
   record = maker.value(6000)
   cut = splitter.split(record, Rules { limit, measure: size_by(_, measure) })
   expect bodies(cut).all(body => size_by(body, measure) <= limit)
@@ -39,8 +41,13 @@ test "a record is never refused, its pieces fit, and it comes back" (
   for at, body in bodies(cut) { expect not ids[at..].any(id => body.contains(id)) }
 }
 
-test "at any limit, a record is refused or comes back" (seed: u64, limit: u8, measure: Measure) {
-  var maker = Maker(seed)
+test "at any limit, a record is refused or comes back" (
+  seed: u64,
+  limit: u8,
+  measure: Measure,
+  is_varied: Bool,
+) {
+  var maker = Maker(seed, is_varied)
   record = maker.value(600)
   cut = splitter.split(record, Rules { limit, measure: size_by(_, measure) }) catch e {
     expect e is :too_large(_) | :no_room_for_links(_)
@@ -54,8 +61,9 @@ test "at any limit, a record is refused or comes back" (seed: u64, limit: u8, me
 test "a path's pieces are enough, and the loss or swap of any is reported" (
   seed: u64,
   limit: Limit,
+  is_varied: Bool,
 ) {
-  var maker = Maker(seed)
+  var maker = Maker(seed, is_varied)
   record = maker.value(4000)
   cut = splitter.split(record, Rules { limit })
   spot = maker.spot(record)
@@ -104,6 +112,34 @@ test "inseparable fields are in one piece, unless they're too large" (seed: u64,
     numbers = spots.flat_map(spot => numbers_in(spot.value))
     expect bodies(cut).any(body => numbers.all(number => body.contains(number)))
     for spot in spots {
+      expect splitter.read(cut.root, spot.path, id => cut.body(id)) == spot.value
+    }
+  }
+}
+
+test "whatever hints with wildcards match is whole and in one piece, unless it's too large" (
+  seed: u64,
+  limit: Limit,
+  measure: Measure,
+) {
+  var maker = Maker(seed, is_varied: true)
+  record = maker.value(3000)
+  inseparable = hints_for(record, edit maker)
+  all_ties = ties(record, inseparable)
+  rules = Rules { limit, measure: size_by(_, measure), inseparable }
+  cut = splitter.split(record, rules) catch :inseparable(paths) {
+    // The refusal names just the values that have to share a piece, and they don't fit in one.
+    joined = Map.of(joined_with(paths[0], all_ties), spot => (spot.path, spot.value))
+    expect joined.keys().sorted() == paths.sorted()
+    expect size_by(as_stored(:list(paths.map(path => joined[path]))), measure) > limit
+    return
+  }
+
+  expect bodies(cut).all(body => size_by(body, measure) <= limit)
+  expect restored(cut) == record.json()
+  for tied in all_ties {
+    expect is_together(cut, tied)
+    for spot in tied {
       expect splitter.read(cut.root, spot.path, id => cut.body(id)) == spot.value
     }
   }

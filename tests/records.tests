@@ -2,10 +2,12 @@
 
 import json { Tree }
 import random
+import ../helpers { parse }
 
-// Every number in a record is different and has seven digits, so a test can tell which piece holds
-// one by searching the bodies.
-pub type Maker { pub rng: random.Rng, last_number: Int = 1_000_000 }
+// Every number in a plain record is different and has seven digits, so a test can tell which piece
+// holds one by searching the bodies. A varied record also has every other kind of small value,
+// which may repeat, and tables, whose rows a hint can match with "*".
+pub type Maker { pub rng: random.Rng, is_varied: Bool, last_number: Int = 1_000_000 }
 
 const names: List<Text> = [
   "a", "b", "c", "", "$link", "$range", "$$", "a/b", "~", "é", "0", "order",
@@ -13,11 +15,34 @@ const names: List<Text> = [
 
 const letters: List<Text> = ["x", "y", " ", "\"", "\\", "\n", "\u{0}", "é", "😀"]
 
-pub fn Maker.new(seed: u64) -> Maker { Maker { rng: random.new(seed) } }
+const small_values: List<Text> = [
+  "null",
+  "true",
+  "false",
+  "[]",
+  `{}`,
+  `""`,
+  `"$link"`,
+  `"é\n"`,
+  "-0",
+  "1.50",
+  "1E+2",
+  "1e999",
+  `{"$slot":0}`,
+  `{"*":[null]}`,
+]
+
+pub fn Maker.new(seed: u64, is_varied: Bool = false) -> Maker {
+  Maker { rng: random.new(seed), is_varied }
+}
 
 // A value whose JSON has very roughly this many bytes.
 pub fn Maker.value(edit self, size: Int) -> Tree {
   if size < 16 {
+    if @is_varied and @rng.below(2) == 0 {
+      return parse(small_values[@rng.below(small_values.size)])
+    }
+
     @last_number += 1
     return json.from_int(@last_number)
   }
@@ -39,6 +64,7 @@ pub fn Maker.value(edit self, size: Int) -> Tree {
 
 // Either a few values of very different sizes, or many small ones.
 fn Maker.values(edit self, size: Int) -> List<Tree> {
+  if @is_varied and size > 300 and @rng.below(3) == 0 { return @rows(size) }
   largest = if @rng.below(3) == 0 { min(size, 40) } else { size }
   var values = List<Tree>(), left = size - 8
   while left > 8 {
@@ -48,6 +74,19 @@ fn Maker.values(edit self, size: Int) -> List<Tree> {
   }
 
   values
+}
+
+// Objects with the same few names, some of which are left out.
+fn Maker.rows(edit self, size: Int) -> List<Tree> {
+  row_size = 60 + @rng.below(size / 4)
+  List.filled_by(size / row_size, _ => {
+    var row = json.from_members([])
+    for (name, share) in [("a", 0), ("$b", 20), ("c", row_size - 50), ("*", 0)] {
+      if @rng.below(8) > 0 { _ = row.put(name, @value(share)) }
+    }
+
+    row
+  })
 }
 
 // A value somewhere in a record.
