@@ -5,6 +5,7 @@ pub module
 import json { Tree }
 import ./internal/cutter
 import ./internal/groups
+import ./internal/layout
 import ./internal/piece
 import ./internal/pointer
 import ./internal/reader { Reader }
@@ -35,19 +36,28 @@ pub fn split(record: Tree, rules: Rules) -> Split fails Refusal | InvalidPath {
     every _, piece in result.pieces { rules.measure(piece.body) <= rules.limit }
   }
 
+  // These two hold because they're checked below, on every call.
   claim if succeeds { Split.reads_back_as(result, record) returned true }
+  claim if succeeds {
+    layout.keeps_together(record, rules.inseparable, result.root, _) returned true
+  }
 
   if not nests_within(record, max_depth) { fail :too_deep }
   (root, pile) = cutter.cut_record(record, groups.find(record, rules.inseparable), rules)
   version = Split { root, pieces: pile.pieces }
 
   // The caller may be about to delete its only other copy, so a bug here has to be loud.
-  if not version.reads_back_as(record) { panic("a split reads back as its record") }
+  var reader = Reader()
+  if not version.reads_back_as(record, edit reader) { panic("a split reads back as its record") }
+  if not layout.keeps_together(record, rules.inseparable, root, reader.shelf) {
+    panic("a split keeps inseparable values in one piece")
+  }
+
   version
 }
 
-fn Split.reads_back_as(self, record: Tree) -> Bool {
-  restored = reassemble(@root, id => @body(id)) catch _ { return false }
+fn Split.reads_back_as(self, record: Tree, edit reader: Reader) -> Bool {
+  restored = reader.read(@root, [], id => @body(id)) catch _ { return false }
   restored == record
 }
 

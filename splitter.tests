@@ -289,11 +289,16 @@ test "a misspelled hint is refused even if nothing needs cutting" {
   expect split_keeping("1", 500, ["id"]) fails InvalidPath { path: "id" }
 }
 
+fn Split.passes_as(self, record: Str) -> Bool {
+  var reader = Reader()
+  @reads_back_as(parse(record), edit reader)
+}
+
 test "the check on each split notices a change of order or spelling, and a lost piece" {
   cut = split_json(`{"a":1.0,"b":2}`, 100)
-  expect cut.reads_back_as(parse(`{"a":1.0,"b":2}`))
-  expect not cut.reads_back_as(parse(each(`{"b":2,"a":1.0}`, `{"a":1,"b":2}`)))
-  expect not Split { root: cut.root, pieces: Map() }.reads_back_as(parse(`{"a":1.0,"b":2}`))
+  expect cut.passes_as(`{"a":1.0,"b":2}`)
+  expect not cut.passes_as(each(`{"b":2,"a":1.0}`, `{"a":1,"b":2}`))
+  expect not Split { root: cut.root, pieces: Map() }.passes_as(`{"a":1.0,"b":2}`)
 }
 
 test "an object that has been edited is split like one that was parsed" {

@@ -9,7 +9,7 @@ import ./piece { Id, ReadError }
 import ./pointer
 import ./shelf { Shelf }
 
-pub type Reader { shelf: Shelf, cursors: Map<Label, Cursor> = Map() }
+pub type Reader { pub readonly shelf: Shelf, cursors: Map<Label, Cursor> = Map() }
 
 // A group's piece, and how many of its slots lie before the place that's being read.
 data Cursor { group: Id, passed: Size = 0 }

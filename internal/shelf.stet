@@ -18,6 +18,13 @@ pub fn Shelf.new() -> Shelf { Shelf {} }
 // The pieces that have been opened, in the order that they were fetched.
 pub fn Shelf.ids(self) -> List<Id> { @nodes.keys() }
 
+// Returns what's in a piece that has been opened.
+pub fn Shelf.get(self, id: Id) -> read Node? {
+  from self
+
+  (try @nodes.get(id)).value
+}
+
 // Returns what's in a piece, which is fetched only the first time.
 pub fn Shelf.open<E>(edit self, id: Id, fetch: fn(Id) -> Text? fails E) -> Frozen<Node>
     fails E | ReadError {
