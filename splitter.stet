@@ -57,6 +57,14 @@ pub fn split(record: Tree, rules: Rules) -> Split fails Refusal | InvalidPath {
 }
 
 fn Split.reads_back_as(self, record: Tree, edit reader: Reader) -> Bool {
+  // It reads the whole record, from this version's own pieces, and compares all of it.
+  proved require reader.ids().is_empty()
+  claim before piece.verify(id, stored) { stored == @body(id) }
+  claim result
+    == any Reader.read(_, root, steps, _) returned restored {
+      root == @root and steps.is_empty() and restored == record
+    }
+
   restored = reader.read(@root, [], id => @body(id)) catch _ { return false }
   restored == record
 }
@@ -99,6 +107,13 @@ pub fn Split.changes_from(self, stored: [Id]) -> Changes {
 pub fn reassemble<E>(root: Id, fetch: fn(Id) -> Text? fails E) -> Tree fails E | ReadError {
   // A piece that fails its check ends the read, and is never taken for an absent value.
   claim every piece.verify(_, _) failed error { fails ReadError(error) } except [fetch]
+
+  // It's the same read that `split` checks.
+  claim if succeeds {
+    any Reader.read(_, from, steps, _) returned restored {
+      from == root and steps.is_empty() and restored == result
+    }
+  } except [fetch]
 
   var reader = Reader()
   reader.read(root, [], fetch) else panic("every record has the empty path")

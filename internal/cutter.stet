@@ -201,10 +201,8 @@ fn list_of(sequence: Sequence, run: Run) -> Text { "[{sequence.text_of(run).trim
 
 // Cuts a string between its characters.
 fn Cutter.cut_text(edit self, text: Str, path: Str) -> Draft fails Refusal {
-  letters = Sequence.of_chars(text)
-  runs = letters.divide(run => @fits("[{json.quote(letters.text_of(run))}]"))
-  parts = runs.map(run => Entry.of_text(letters.text_of(run)))
-  @pack(parts, path, list => format.long_text(list))
+  parts = runs.divide_text(text, part => @fits("[{json.quote(part)}]"))
+  @pack(parts.map(part => Entry.of_text(part)), path, list => format.long_text(list))
 }
 
 fn Cutter.cut_object(edit self, fields: json.Fields, path: Str) -> Draft fails Refusal {
@@ -270,13 +268,36 @@ fn Cutter.cut_order(edit self, names: [Text], path: Str) -> Draft fails Refusal 
 
 // The shortest start of `name` that sorts after `previous`. It keeps long names out of links.
 fn separator(previous: Str, name: Str) -> Text {
+  // Reading a path picks a range by this, so a wrong one would have a member reported as absent.
+  claim result <= name
+  claim if previous < name { previous < result }
+
   var start = ""
   for letter in name.chars {
+    invariant start + _rest == name and previous.starts_with(start)
+
     start.push_char(letter)
     if not previous.starts_with(start) { break }
   }
 
+  proof sorts_between(previous.bytes, start.bytes, name.bytes)
   start
+}
+
+proof fn sorts_between(previous: [u8], start: [u8], name: [u8]) {
+  require start.is_prefix_of(name), start == name or not start.is_prefix_of(previous)
+
+  claim not name.less(start)
+  claim if previous.less(name) { previous.less(start) }
+
+  less_past(name, start, start.size)
+  shared = min(previous.size, start.size)
+  if previous[..shared] == start[..shared] {
+    less_past(previous, start, shared)
+  } else {
+    less_before(previous, name, shared)
+    less_before(previous, start, shared)
+  }
 }
 
 // Whether a value deserves a piece to itself. It has to fill a quarter of one, and be larger than

@@ -23,9 +23,36 @@ const context_entries = 22
 
 pub fn Sequence.new() -> Sequence { Sequence { text: "", starts: [0] } }
 
-pub fn Sequence.of_chars(text: Str) -> Sequence {
+// Divides a string between its characters, into parts that each fit.
+pub fn divide_text(text: Str, fits: fn(Str) -> Bool) -> List<Text> {
+  // No character is lost, repeated or moved.
+  claim result.join("") == text
+
+  letters = Sequence.of_chars(text)
+  runs = letters.divide(run => fits(letters.text_of(run)))
+  var parts = List<Text>()
+  for at, run in runs {
+    invariant parts.join("")
+      == text.bytes[..letters.starts[if at == 0 { 0 } else { runs[at - 1].to }]]
+
+    parts.push(letters.text_of(run))
+  }
+
+  parts
+}
+
+fn Sequence.of_chars(text: Str) -> Sequence {
+  claim result.text == text and result.starts[0] == 0 and result.starts.last() == text.size
+  claim every start in result.starts { start <= text.size }
+
   var starts: List<Size> = [0], end = 0
   for letter in text.chars {
+    invariant end + _rest.size == text.size
+      and starts.size > 0
+      and starts[0] == 0
+      and starts.last() == end
+    invariant every start in starts { start <= text.size }
+
     end += letter.utf8_size()
     starts.push(end)
   }
