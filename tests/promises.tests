@@ -22,6 +22,7 @@ fn size_by(body: Str, measure: Measure) -> Int {
 }
 
 type Limit = Int where 300 <= it <= 1500
+type AnyLimit = Int where 0 <= it <= 1000
 
 test "a record is never refused, its pieces fit, and it comes back" (
   seed: u64,
@@ -56,6 +57,77 @@ test "at any limit, a record is refused or comes back" (
 
   expect bodies(cut).all(body => size_by(body, measure) <= limit)
   expect restored(cut) == record.json()
+}
+
+// Measures that no store would have. They steer the cutter into corners that a size doesn't.
+type Whim = sometimes_huge | huge_with_markers | costly_markers | counts_commas | negative
+
+fn size_at_whim(body: Str, whim: Whim, seed: u64) -> Int {
+  is_unlucky = xxh.xxh64(body, seed) % (2 + seed % 30) == 0
+  markers = body.count(`{"$`) - body.count(`{"$$`)
+  match whim {
+    :sometimes_huge => if is_unlucky { Int.max_value() } else { body.size }
+    :huge_with_markers => if is_unlucky and markers > 0 { Int.max_value() } else { body.size }
+    :costly_markers => body.size + 100 * markers
+    :counts_commas => 40 * body.count(",")
+    :negative => if is_unlucky { Int.min_value() } else { body.size }
+  }
+}
+
+test "whatever the measure, the limit and the hints, a split is refused or keeps its promises" (
+  seed: u64,
+  limit: AnyLimit,
+  whim: Whim,
+) {
+  var maker = Maker(seed, is_varied: true)
+  record = maker.value(1500)
+  inseparable = if seed % 4 == 0 { [] } else { hints_for(record, edit maker) }
+  rules = Rules { limit, measure: size_at_whim(_, whim, seed), inseparable }
+  cut = splitter.split(record, rules) catch splitter.Refusal { return }
+  expect bodies(cut).all(body => size_at_whim(body, whim, seed) <= limit)
+  expect restored(cut) == record.json() and cut.pieces_for("").size == cut.pieces.size
+  expect ties(record, inseparable).all(tied => is_together(cut, tied))
+  for spot in Spot { path: "", value: record }.all_within() {
+    expect splitter.read(cut.root, spot.path, id => cut.body(id)) == spot.value
+  }
+}
+
+test "a good share of splits succeed at each whim, and have several pieces" {
+  whim = each(Whim.all)
+  var cut_count = 0
+  for number in 0..100 {
+    seed = u64(number)
+    var maker = Maker(seed, is_varied: true)
+    record = maker.value(1500)
+    inseparable = hints_for(record, edit maker)
+    rules = Rules { limit: number * 10, measure: size_at_whim(_, whim, seed), inseparable }
+    cut = splitter.split(record, rules) catch splitter.Refusal { continue }
+    if cut.pieces.size > 1 { cut_count += 1 }
+  }
+
+  expect cut_count >= 10
+}
+
+// That a read fails without one of its pieces doesn't show that it had any use for the piece.
+test "a small value needs just one chain of links, which ends at the piece that has it" (
+  seed: u64,
+  limit: Limit,
+) {
+  var maker = Maker(seed, is_varied: true)
+  record = maker.value(3000)
+  rules = Rules { limit, inseparable: hints_for(record, edit maker) }
+  cut = splitter.split(record, rules) catch _ { splitter.split(record, Rules { limit }) }
+  for spot in Spot { path: "", value: record }.all_within() {
+    if spot.value is not :number(_) { continue }
+    ids = cut.pieces_for(spot.path)
+    chain = ids.map(id => cut.body(id) else panic("it's one of the split's"))
+    expect ids[0] == cut.root and chain[ids.size - 1].contains(spot.value.json())
+    for at in 1..ids.size {
+      // A slot's group is named further up than the slot.
+      is_group = at == ids.size - 1 and chain[at - 1].contains(`{"$slot":`)
+      expect chain[if is_group { 0 } else { at - 1 }..at].any(body => body.contains(ids[at]))
+    }
+  }
 }
 
 test "a path's pieces are enough, and the loss or swap of any is reported" (
