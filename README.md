@@ -72,8 +72,21 @@ On one core, 5 MB takes about 0.2 s to split and 0.05 s to read, and 100 MB take
 **Proved:**
 - If a split succeeds, every piece is within the limit by your measure, links included. Each piece is measured as it's added, and the proof is that none gets past that.
 - `changes_from` writes or keeps every piece of the new version, never writes one that's stored, and deletes exactly the stored ones that the new version doesn't have.
-- A piece's id is the hash of its body. The check on a fetched body accepts it exactly when it has the hash that was asked for, and otherwise reports it as missing or mismatched. Telling versions apart that way assumes that nobody can make SHA-256 collide. That every read makes the check is only tested.
+- A piece's id is the hash of its body. The check on a fetched body accepts it exactly when it has the hash that was asked for, and otherwise reports it as missing or mismatched.
+- `reassemble`, `read` and `pieces_for` make that check on every answer from `fetch`. If it fails, so does the call, with that same error. They decode only bodies that passed, and the pieces that they remember are only those. proved.stet states this for a store that may answer anything.
+- Two steps of cutting: a long string's parts join up to the string, and the name that starts a range of a wide object sorts after the member before it, and not after its own first member.
 
-**Checked on every call:** `split` reassembles its own pieces, and panics unless that gives exactly the record.
+Those proofs stop at the piece. Telling versions apart by hash assumes that nobody can make SHA-256 collide. That a read follows the right links, and builds the right value from what it opened, is checked or tested as below. The proofs about reading don't cover a `fetch` that itself calls this package.
 
-**Only tested,** on examples and generated records: that inseparable fields share a piece, that a record which could be cut isn't refused, that `read` finds the right value, that a path's pieces are enough and none is spare, that pieces come in a safe order to write, and that an edit rewrites few, with or without hints. The last is an average and not a guarantee.
+**Checked on every call** of `split`, which panics if a check fails, and so returns no pieces:
+- Its own pieces read back as exactly the record. It's proved that no split succeeds without this check, and that the check reads the whole record from those pieces, by the same call as `reassemble`.
+- The values that each hint ties together are whole and in one piece. This check works from the pieces and the hints, and not from the cutter's notes. It's proved that no split succeeds without it. That it judges rightly is tested against a plain model.
+
+It isn't proved that the cutter always passes these checks, or that nothing else panics. A proof of the round trip would have to go through the JSON text of the links, of which the `json` library claims too little. No input is known to cause a panic.
+
+**Only tested,** on examples and on generated records, limits, measures and hints:
+- A record which could be cut isn't refused, and a refusal of inseparable values names just those that don't fit together.
+- `read` finds the right value, a path's pieces are enough and none is spare, and a failure of `fetch` itself passes through.
+- Pieces come in a safe order to write.
+- An edit rewrites few, with or without hints. That's an average and not a guarantee.
+- What an earlier copy stored still reads back. tests/ keeps five stored versions, which between them have every part of the format.
