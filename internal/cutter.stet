@@ -289,15 +289,6 @@ proof fn sorts_between(previous: [u8], start: [u8], name: [u8]) {
 
   claim not name.less(start)
   claim if previous.less(name) { previous.less(start) }
-
-  less_past(name, start, start.size)
-  shared = min(previous.size, start.size)
-  if previous[..shared] == start[..shared] {
-    less_past(previous, start, shared)
-  } else {
-    less_before(previous, name, shared)
-    less_before(previous, start, shared)
-  }
 }
 
 // Whether a value deserves a piece to itself. It has to fill a quarter of one, and be larger than

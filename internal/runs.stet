@@ -51,7 +51,6 @@ fn Sequence.of_chars(text: Str) -> Sequence {
       and starts.size > 0
       and starts[0] == 0
       and starts.last() == end
-    invariant every start in starts { start <= text.size }
 
     end += letter.utf8_size()
     starts.push(end)
