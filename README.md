@@ -73,7 +73,7 @@ On one core, 5 MB takes about 0.2 s to split and 0.05 s to read, and 100 MB take
 - If a split succeeds, every piece is within the limit by your measure, links included. Each piece is measured as it's added, and the proof is that none gets past that.
 - `changes_from` writes or keeps every piece of the new version, never writes one that's stored, and deletes exactly the stored ones that the new version doesn't have.
 - A piece's id is the hash of its body. The check on a fetched body accepts it exactly when it has the hash that was asked for, and otherwise reports it as missing or mismatched.
-- `reassemble`, `read` and `pieces_for` make that check on every answer from `fetch`. If it fails, so does the call, with that same error. They decode only bodies that passed, and the pieces that they remember are only those. proved.stet states this for a store that may answer anything.
+- `reassemble`, `read` and `pieces_for` make that check on every answer from `fetch`. If it fails, so does the call, with that same error. They decode only bodies that passed, and the pieces that they remember are only those. proved.stet states this for a store that may answer anything, or fail.
 - Two steps of cutting: a long string's parts join up to the string, and the name that starts a range of a wide object sorts after the member before it, and not after its own first member.
 
 Those proofs stop at the piece. Telling versions apart by hash assumes that nobody can make SHA-256 collide. That a read follows the right links, and builds the right value from what it opened, is checked or tested as below. The proofs about reading don't cover a `fetch` that itself calls this package.

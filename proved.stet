@@ -1,14 +1,16 @@
 // Proves what each way to read does with a store's answers. A claim can't name the calls of a
-// closure, so here `fetch` asks a port, which may answer anything. Nothing builds this file, and
-// its functions are exports only because the rule below needs that.
+// closure, so here `fetch` asks a port, which may answer anything, or fail. Nothing builds this
+// file, and its functions are exports only because the rule below needs that.
 
 import ./internal/format
 import ./internal/piece
 import ./internal/shelf { Shelf }
 import ./splitter { Id, InvalidPath, ReadError }
 
+pub data Offline {}
+
 pub port Store {
-  get(id: Id) readonly -> Text?
+  get(id: Id) readonly -> Text? fails Offline
 }
 
 // The store is asked only by `Shelf.open`, and `open` below says what that does with the answer.
@@ -16,7 +18,7 @@ claim before Store.get(_) inside Shelf.open { not Store.get called }
 
 pub type Reading = whole | value_at(Text) | pieces_for(Text)
 
-export fn read(root: Id, reading: Reading) fails ReadError | InvalidPath {
+export fn read(root: Id, reading: Reading) fails Offline | ReadError | InvalidPath {
   // Nothing is decoded but what the store has just returned under that piece's own id.
   claim before format.decode(opened) {
     last Store.get(id) returned stored and id == opened.id and stored == opened.body
@@ -29,7 +31,7 @@ export fn read(root: Id, reading: Reading) fails ReadError | InvalidPath {
   }
 }
 
-export fn open(edit shelf: Shelf, id: Id) fails ReadError {
+export fn open(edit shelf: Shelf, id: Id) fails Offline | ReadError {
   // Whatever the store returns is checked against the id that it was asked for.
   claim after Store.get(asked) returned stored { piece.verify(asked, stored) called }
 
