@@ -29,3 +29,41 @@ test "dropping the oldest item of a list that seldom varies writes few pieces" {
   items = List.filled_by(30_000, _ => if rng.below(300) == 0 { late } else { on_time })
   expect writes(:list(items), [:list(copy items[1..])], Rules { limit: 64_000 }) <= 3
 }
+
+type Shape = list | text
+
+fn record_of(shape: Shape, lines: [Text]) -> Tree {
+  match shape {
+    :list => :list(lines.map(line => Tree.text(line)))
+    :text => :text(lines.join("\n"))
+  }
+}
+
+// Goes round a cycle of one to three lines, with now and then one of two variants in a line's
+// place. A line is 1 to 128 bytes long, and a variant differs from it in one letter.
+fn repetitive_lines(size: Size, one_in: Int, edit rng: random.Rng) -> List<Text> {
+  width = 1 + rng.below(if rng.below(4) == 0 { 8 } else { 128 })
+  cycle =
+    List.filled_by(1 + rng.below(3), _ => List.filled_by(width, _ => "{rng.below(10)}").join(""))
+
+  List.filled_by(size / (width + 3), at => {
+    line = cycle[at % cycle.size]
+    if rng.below(one_in) > 0 { return line }
+    line[..width - 1] + if rng.below(2) == 0 { "a" } else { "b" }
+  })
+}
+
+// The bound is on an average, so the seeds are fixed.
+test "an edit writes few pieces, however seldom the entries depart from a pattern" {
+  shape = each(Shape.all)
+  one_in = each(3, 30, 300)
+  var rng = random.new(u64(each(0..12)))
+  lines = repetitive_lines(400_000, one_in, edit rng)
+  edits = [0, lines.size / 8, lines.size / 4].flat_map(at => [
+    record_of(shape, lines[..at] + lines[at + 1..]),
+    record_of(shape, lines[..at] + ["a new line"] + lines[at..]),
+  ])
+
+  // The record has 25 to 35 pieces, counting those that are alike.
+  expect writes(record_of(shape, lines), edits, Rules { limit: 16_000 }) <= 6 * edits.size
+}
