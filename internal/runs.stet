@@ -103,25 +103,48 @@ fn longest_run(from: Size, end: Size, fits: fn(Run) -> Bool) -> Run {
 }
 
 // Shortens a run to end at its best gap. The gap just before its middle counts too, so that even a
-// run of two has a choice. The last of equals wins.
+// run of two has a choice.
 fn Sequence.shortened(self, run: Run) -> Run {
   require run.from < run.to <= @size()
 
   claim result.from == run.from and run.from < result.to <= run.to
 
   middle = (@starts[run.from] + @starts[run.to]) / 2
-  earliest = max(@starts.partition_point(start => start <= middle) - 1, run.from + 1)
-  var best = run.to, best_rank: u64 = 0, rank: u64 = 0
+  earliest = (@starts.partition_point(start => start <= middle) - 1).clamp(run.from + 1, run.to)
+  var ranks = List<u64>(), rank: u64 = 0
   for gap in max(earliest - context_entries, 1)..=run.to {
     // Earlier entries have a small say, to break ties in a list of a few repeated values.
     rank = @hash_before(gap) / 2 + rank / 8
-    if gap >= earliest and rank >= best_rank {
-      best = gap
-      best_rank = rank
+    ranks.push(rank)
+  }
+
+  Run { from: run.from, to: earliest + best_of(ranks.last_items(run.to - earliest + 1)) }
+}
+
+// Returns the position of the highest rank.
+//
+// Where entries repeat, so does that rank, and a choice among its places by their position would
+// move with every edit. So the places are ranked in turn, by how the stretch that leads to each
+// departs from the stretch before. If none does, the runs are all alike anyway, and the last wins.
+// allow(may-not-terminate): neighbors never tie for the highest departure, so the places halve.
+fn best_of(ranks: [u64]) -> Size {
+  require not ranks.is_empty()
+
+  claim result < ranks.size
+
+  highest = ranks.max() else panic("there's a rank")
+  var places = List<Size>(), departures = List<u64>(), previous: u64 = 0, stretch: u64 = 0
+  for at, rank in ranks {
+    stretch = stretch *% 31 +% rank
+    if rank == highest {
+      // The stretch before the first place is cut short, so the first two have nothing to compare.
+      departures.push(if places.size >= 2 and stretch != previous { stretch } else { 0 })
+      places.push(at)
+      previous = replace(edit stretch, 0)
     }
   }
 
-  Run { from: run.from, to: best }
+  places[if departures.all(rank => rank == 0) { places.size - 1 } else { best_of(departures) }]
 }
 
 fn Sequence.hash_before(self, gap: Size) -> u64 {
