@@ -19,6 +19,12 @@ pub fn filler(letter: Str, size: Size) -> Text { json.quote(letter.repeat(size -
 
 pub fn bodies(split: Split) -> List<Text> { split.pieces.map((_, piece) => piece.body) }
 
+// The pieces that these edits write in all, if each is made to the unedited record.
+pub fn writes(record: Tree, edits: [Tree], rules: Rules) -> Int {
+  stored = splitter.split(record, rules).pieces.keys()
+  edits.sum(next => splitter.split(next, rules).changes_from(stored).write.size)
+}
+
 // The JSON list of the numbers from 0 up to `count`.
 pub fn numbers(count: Size) -> Text { "[" + List.filled_by(count, at => "{at}").join(",") + "]" }
 

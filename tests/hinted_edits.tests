@@ -3,7 +3,7 @@
 import json { Tree }
 import random
 import splitter { Rules }
-import ../helpers { order_of, prices }
+import ../helpers { order_of, prices, writes }
 
 const limit = 4000
 const line_count = 700
@@ -69,12 +69,6 @@ fn edited(take order: Order, change: Edit, edit rng: random.Rng) -> Order {
   }
 
   order
-}
-
-// The pieces that these edits write in all, if each is made to the unedited record.
-fn writes(record: Tree, edits: [Tree], rules: Rules) -> Int {
-  stored = splitter.split(record, rules).pieces.keys()
-  edits.sum(next => splitter.split(next, rules).changes_from(stored).write.size)
 }
 
 test "hints add a few writes to an edit, however many pieces their values are spread over" (

@@ -3,13 +3,7 @@
 import json { Tree }
 import random
 import splitter { Rules }
-import ../helpers { parse }
-
-// The pieces that these edits write in all, if each is made to the unedited record.
-fn writes(record: Tree, edits: [Tree], rules: Rules) -> Int {
-  stored = splitter.split(record, rules).pieces.keys()
-  edits.sum(next => splitter.split(next, rules).changes_from(stored).write.size)
-}
+import ../helpers { parse, writes }
 
 test "dropping the oldest line of a log writes few pieces" {
   var rng = random.new(1)
