@@ -1,8 +1,9 @@
 // How much is rewritten when an object that has to be cut changes.
 
 import json { Tree }
+import random
 import splitter { Rules }
-import ../helpers { writes }
+import ../helpers { restored, writes }
 
 test "a name that arrives out of order in a sorted object writes few pieces" {
   var index = json.from_members([])
@@ -13,4 +14,56 @@ test "a name that arrives out of order in a sorted object writes few pieces" {
   var edited = copy index
   _ = edited.put("customer-00005001", json.from_int(1))
   expect writes(index, [edited], Rules { limit: 4000 }) <= 5
+}
+
+type Order = sorted | reversed | shuffled | in_batches | few_late
+
+// Names in sorted order have even numbers, so that there's room between them.
+fn name_of(number: Int) -> Text { "customer-{number.zero_pad(8)}" }
+
+fn names_in(order: Order, count: Size, edit rng: random.Rng) -> List<Text> {
+  var names = List.filled_by(count, at => name_of(at * 2))
+  match order {
+    :sorted => {}
+    :reversed => names.reverse()
+    :shuffled => rng.shuffle(edit names)
+    :in_batches => {
+      var batches = names.chunks(1 + rng.below(count / 4)).map(batch => copy batch)
+      rng.shuffle(edit batches)
+      names = batches.flat_map(batch => batch)
+    }
+    :few_late => for _ in 0..1 + rng.below(20) { names.push(names.remove(rng.below(count))) }
+  }
+
+  names
+}
+
+fn index_of(names: [Text]) -> Tree { json.from_members(names.map(name => (name[..], Tree.null))) }
+
+type Edit = append | insert | remove | move
+
+fn edited(take names: List<Text>, change: Edit, edit rng: random.Rng) -> List<Text> {
+  (at, to) = (rng.below(names.size), rng.below(names.size))
+  match change {
+    :append => names.push(name_of(at * 2 + 1))
+    :insert => names.insert(to, name_of(at * 2 + 1))
+    :remove => _ = names.remove(at)
+    :move => names.insert(to, names.remove(at))
+  }
+
+  names
+}
+
+// The bound is on an average, so the seeds are fixed.
+test "whatever order an object's names are in, it's kept, and an edit writes few pieces" {
+  order = each(Order.all)
+  var rng = random.new(u64(each(0..8)))
+  names = names_in(order, 5000, edit rng)
+  edits = Edit.all.map(change => index_of(edited(names, change, edit rng)))
+  rules = Rules { limit: 4000 }
+  for next in edits { expect restored(splitter.split(next, rules)) == next.json() }
+
+  // An edit writes a piece of members, and one of names for each place where the order changes, and
+  // those that lead to them. The members fill 45 pieces, and the names would fill 35.
+  expect writes(index_of(names), edits, rules) <= 8 * edits.size
 }
