@@ -58,11 +58,11 @@ A record is a `json.Tree`, and a path is a JSON Pointer, such as `/orders/3/tota
 - A piece's id is the SHA-256 of its body, so store the body as an exact string. A store that reformats JSON breaks it.
 - Two records with a part in common get the same id for it. That's why the keys above start with the record's own: otherwise deleting one record's old pieces could break another.
 - Let one writer at a time save a record. A reader that's still on the old root gets `missing` once its pieces are deleted, and should start again from the new root.
-- Update readers before writers. A copy of the package that doesn't know slots (below) reports a piece that has them as `malformed`.
+- Update readers before writers. A copy of the package that doesn't know slots or abridged orders (both below) reports them as `malformed`.
 - A link takes about 100 bytes, so a limit under about 300 may be refused. A record may be 256 levels deep.
 
 ## How it cuts
-Whatever fits stays whole. An object that doesn't fit loses its largest members first. A long list, a wide object or a long string is cut into ranges, at places chosen by their contents, so the same record and rules always give the same pieces. Those are about 70% full. An edit usually rewrites the piece that it's in and those that lead to it, which is two or three at a limit like 400 KB, and now and then a few neighbors.
+Whatever fits stays whole. An object that doesn't fit loses its largest members first. A long list, a wide object or a long string is cut into ranges, at places chosen by their contents, so the same record and rules always give the same pieces. Those are about 70% full. An edit usually rewrites the piece that it's in and those that lead to it, which is two or three at a limit like 400 KB, and now and then a few neighbors. A wide object that isn't sorted also has a list of its names' order, which is abridged where a long streak of them is sorted. Adding, removing or moving a name rewrites a few pieces of that too.
 
 Inseparable values that a cut would part move to a piece of their own. If there are more than two, each leaves a slot that doesn't name that piece. So changing, adding or removing one writes about as much as it would without the hint, plus that piece and those that lead to it. NOTES.md has the two exceptions, which are very tight limits and edits that join or part two hints' values. internal/format.stet describes the bodies.
 
@@ -89,4 +89,4 @@ It isn't proved that the cutter always passes these checks, or that nothing else
 - `read` finds the right value, a path's pieces are enough and none is spare, and a failure of `fetch` itself passes through.
 - Pieces come in a safe order to write.
 - An edit rewrites few, with or without hints. That's an average and not a guarantee.
-- What an earlier copy stored still reads back. tests/ keeps five stored versions, which between them have every part of the format.
+- What an earlier copy stored still reads back. tests/ keeps six stored versions, which between them have every part of the format.

@@ -246,8 +246,9 @@ fn Cutter.members_to_move(self, names: [Text], values: [Draft]) -> List<Int>? {
 // Cuts an object as a list of its members, sorted by name.
 fn Cutter.cut_wide_object(edit self, names: [Text], values: [Draft], path: Str) -> Draft
     fails Refusal {
+  sorted = List.filled_by(names.size, at => at).sorted_by(at => names[at][..])
   var entries = List<Entry>(), previous: Str = ""
-  for at in List.filled_by(names.size, at => at).sorted_by(at => names[at][..]) {
+  for at in sorted {
     name = names[at]
     var pair = draft.pair(name, values[at])
     if not @fits("[{pair.text}]") { pair = draft.pair(name, @move_out(values[at], path)) }
@@ -256,13 +257,36 @@ fn Cutter.cut_wide_object(edit self, names: [Text], values: [Draft], path: Str) 
     previous = name
   }
 
-  order: Text? = if names.is_sorted() { none } else { @cut_order(names, path).text }
+  order: Text? = if names.is_sorted() { none } else { @cut_order(names, sorted, path).text }
   @pack(entries, path, members => format.wide_object(members, order))
 }
 
 // Returns a wide object's list of names, or a link to it, which leaves room for the members' links.
-fn Cutter.cut_order(edit self, names: [Text], path: Str) -> Draft fails Refusal {
-  order = @pack(names.map(name => Entry.of_text(name)), path, list => list)
+// `sorted` has the names' positions, in the order that they sort.
+//
+// A streak of names that follow each other in both orders is abridged if it outgrows a piece. So
+// one name out of place in a sorted object doesn't cost a list of all the others.
+fn Cutter.cut_order(edit self, names: [Text], sorted: [Int], path: Str) -> Draft fails Refusal {
+  var is_followed = List.filled(names.size, false)
+  for rank in 1..sorted.size {
+    is_followed[sorted[rank - 1]] = sorted[rank] == sorted[rank - 1] + 1
+  }
+
+  var entries = List<Entry>(), from = 0
+  for last in 0..names.size {
+    if is_followed[last] { continue }
+    streak = names[from..last + 1].map(name => json.quote(name))
+    if streak.size > 1 and not @fits(format.list(streak.map(name => name[..]))) {
+      entries.push(Entry.of_text(names[from]))
+      entries.push(Entry { draft: Draft { text: format.next_names(streak.size - 1) } })
+    } else {
+      for text in take streak { entries.push(Entry { draft: Draft { text } }) }
+    }
+
+    from = last + 1
+  }
+
+  order = @pack(entries, path, list => list)
   if @is_large(order) { @move_out(order, path) } else { order }
 }
 

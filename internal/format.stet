@@ -17,7 +17,8 @@
 //     An object that's too wide for one piece. MEMBERS is a list of [name, value] pairs, sorted by
 //     name so that one can be found without fetching the others. Each range in it also has a
 //     "from", which is at most its first name, and more than every name before it. NAMES lists the
-//     names in the record's own order, and is left out if that's the same.
+//     names in the record's own order, and is left out if that's the same. In it, {"next":N} stands
+//     for the N names that sort right after the one before it.
 //   {"$text":PARTS}
 //     A string that's too long for one piece. PARTS is a list of strings to join.
 //
@@ -138,6 +139,8 @@ pub fn wide_object(members: Str, order: Text?) -> Text {
   names = order else return "\{\"$object\":{members}}"
   "\{\"$object\":{members},\"order\":{names}}"
 }
+
+pub fn next_names(count: Size) -> Text { json.object().put("next", count).finish() }
 
 pub fn long_text(parts: Str) -> Text { "\{\"$text\":{parts}}" }
 

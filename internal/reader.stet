@@ -276,7 +276,7 @@ fn join_members(take pairs: List<Tree>, order: Tree?) -> Tree fails ReadError {
     values[name] = value
   }
 
-  names = if order is some(listed) { texts_of(listed) } else { values.keys() }
+  names = if order is some(listed) { names_of(listed, values.keys()) } else { values.keys() }
   if names.size != values.size { fail :malformed }
   var members = List<(Str, Tree)>()
   for name in names {
@@ -284,6 +284,26 @@ fn join_members(take pairs: List<Tree>, order: Tree?) -> Tree fails ReadError {
   }
 
   json.from_members(members)
+}
+
+// Spells out a wide object's list of names.
+fn names_of(order: Tree, sorted: [Text]) -> List<Text> fails ReadError {
+  :list(entries) = order else fail :malformed
+  var names = List<Text>()
+  for entry in entries {
+    if entry is :text(name) {
+      names.push(name)
+      continue
+    }
+
+    count = entry.get("next")?.as_int() else fail :malformed
+    last = names.last() else fail :malformed
+    from = sorted.partition_point(name => name <= last)
+    if not (0 < count <= sorted.size - max(from, names.size)) { fail :malformed }
+    names.extend(sorted[from..from + count])
+  }
+
+  names
 }
 
 fn texts_of(list: Tree) -> List<Text> fails ReadError {

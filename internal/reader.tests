@@ -39,6 +39,23 @@ test "a wide object's order has each of its names once" {
   ]) fails ReadError.malformed
 }
 
+test "an abridged order goes on from the name before, and has each name once" {
+  members = `{"$object":[["a",1],["b",2],["c",3],["d",4]],"order":`
+  expect read_forged([members + `["c",{"next":1},"a",{"next":1}]}`]) == `{"c":3,"d":4,"a":1,"b":2}`
+  order = each(
+    `[{"next":4}]`,
+    `["a",{"next":2}]`,
+    `["a",{"next":3},"b"]`,
+    `["b",{"next":3}]`,
+    `["b","a",{"next":2}]`,
+    `["a",{"next":-1},{"next":3}]`,
+    `["a",{"next":9223372036854775807}]`,
+    `["a",{"next":"3"}]`,
+  )
+
+  expect read_forged([members + order + "}"]) fails ReadError.malformed
+}
+
 test "a wide object's members are pairs with different names" {
   members = each(`[["a",1],["a",2]]`, `[["a"]]`, `[["a",1,2]]`, `[[1,2]]`, "[[]]", "[1]", "1")
   expect read_forged([`{"$object":` + members + "}"]) fails ReadError.malformed

@@ -64,6 +64,6 @@ test "whatever order an object's names are in, it's kept, and an edit writes few
   for next in edits { expect restored(splitter.split(next, rules)) == next.json() }
 
   // An edit writes a piece of members, and one of names for each place where the order changes, and
-  // those that lead to them. The members fill 45 pieces, and the names would fill 35.
+  // those that lead to them. The members fill over 40 pieces, and the names would fill 35.
   expect writes(index_of(names), edits, rules) <= 8 * edits.size
 }

@@ -12,9 +12,10 @@ import ./records { Spot }
 
 const files = embed "stored/"
 
-// The first two were split at a limit of 400, and the others at 500. In "slots-in-lists", a group
+// The first three were split at a limit of 400, and the others at 500. In "slots-in-lists", a group
 // for each order lies inside one that spans them all, and a pair of values has links.
 const roots: List<(Text, Id)> = [
+  ("abridged-order", "a17e91f0dd296799f274d7aeaa2d40cd89a22fb2852081007cc0dc93b34da0e5"),
   ("long-text", "8dd9f424c696900d5abe4f541c46f0836cd9fc1f67d55c5989fb4ddaa4c950d8"),
   ("wide-objects", "2c7393f786ca8e41061fc69a38362f86b9f9e11e780446c741a56c5a60b3c076"),
   ("slots-in-lists", "6fdca3fbbbabb56396aa351cd908dfa69c233405054a3de6a36c941aac696476"),
@@ -89,6 +90,7 @@ test "the stored versions have every part of the format" {
     "$object",
     "from",
     "order",
+    "next",
     "$text",
     "$$range",
   )
