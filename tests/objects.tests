@@ -67,3 +67,18 @@ test "whatever order an object's names are in, it's kept, and an edit writes few
   // those that lead to them. The members fill over 40 pieces, and the names would fill 35.
   expect writes(index_of(names), edits, rules) <= 8 * edits.size
 }
+
+fn padded(label: Str, size: Size) -> Tree { :text(label.pad_end(size)) }
+
+test "shortening a caption doesn't rewrite the photos beside it" {
+  var album = json.from_members([])
+  for at in 0..150 { _ = album.put("photo {at}", padded("photo {at}", 38_000)) }
+  for at in 0..3 {
+    _ = album.put("caption {at}", padded("caption {at}", 15_000))
+  }
+
+  var shorter = copy album
+  _ = album.put("caption 3", padded("caption 3", 16_000))
+  _ = shorter.put("caption 3", padded("caption 3", 15_990))
+  expect writes(album, [shorter], Rules { limit: 64_000 }) <= 5
+}
