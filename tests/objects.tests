@@ -82,3 +82,42 @@ test "shortening a caption doesn't rewrite the photos beside it" {
   _ = shorter.put("caption 3", padded("caption 3", 15_990))
   expect writes(album, [shorter], Rules { limit: 64_000 }) <= 5
 }
+
+type Measure = bytes | with_long_key | whole_blocks
+
+fn size_by(body: Str, measure: Measure) -> Int {
+  match measure {
+    :bytes => body.size
+    :with_long_key => body.size + 2000
+    :whole_blocks => body.size.ceil_div(4000)
+  }
+}
+
+// Each has room for a body of 4,000 bytes.
+fn rules_for(measure: Measure) -> Rules {
+  Rules { limit: size_by(" ".repeat(4000), measure), measure: size_by(_, measure) }
+}
+
+// It starts in one piece, so it crosses every line at which the way to cut it changes.
+test "a record that grows or shrinks by one member at a time never has many pieces rewritten" {
+  rules = rules_for(each(Measure.all))
+  is_object = each(true, false)
+  largest = each(200, 1500, 3900, 9000)
+  var rng = random.new(u64(each(0..3))), earlier = Set<splitter.Id>()
+  var record = if is_object { json.from_members([]) } else { Tree.list([]) }
+  for at in 0..80 {
+    value = padded("{at}", largest - rng.below(largest * 9 / 10))
+    _ = if is_object { record.put("n{at}", value) } else { record.push(value) }
+    ids = Set.of(splitter.split(record, rules).pieces.keys())
+    expect ids.difference(earlier).size <= 8 and earlier.difference(ids).size <= 8
+    earlier = ids
+  }
+}
+
+test "small members share their pieces, whatever the measure adds to each" {
+  rules = rules_for(each(Measure.all))
+  size = each(100, 400)
+  var record = json.from_members([])
+  for at in 0..200_000 / size { _ = record.put("n{at.zero_pad(4)}", padded("{at}", size)) }
+  expect splitter.split(record, rules).pieces.size <= 2 * 200_000 / 4000
+}
