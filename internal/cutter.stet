@@ -243,7 +243,8 @@ fn Cutter.members_to_move(self, names: [Text], values: [Draft]) -> List<Int>? {
   []
 }
 
-// Cuts an object as a list of its members, sorted by name.
+// Cuts an object as a list of its members, sorted by name. A large value gets the same piece as in
+// any other object, so an edit that makes an object wide, or no longer wide, leaves it alone.
 fn Cutter.cut_wide_object(edit self, names: [Text], values: [Draft], path: Str) -> Draft
     fails Refusal {
   sorted = List.filled_by(names.size, at => at).sorted_by(at => names[at][..])
@@ -251,7 +252,10 @@ fn Cutter.cut_wide_object(edit self, names: [Text], values: [Draft], path: Str) 
   for at in sorted {
     name = names[at]
     var pair = draft.pair(name, values[at])
-    if not @fits("[{pair.text}]") { pair = draft.pair(name, @move_out(values[at], path)) }
+    if @is_large(values[at]) or not @fits("[{pair.text}]") {
+      pair = draft.pair(name, @move_out(values[at], path))
+    }
+
     if not @fits("[{pair.text}]") { fail :too_large(pointer.child(path, name)) }
     entries.push(Entry { draft: pair, from: separator(previous, name) })
     previous = name
@@ -318,8 +322,15 @@ proof fn sorts_between(previous: [u8], start: [u8], name: [u8]) {
 // Whether a value deserves a piece to itself. It has to fill a quarter of one, and be larger than
 // the link that would replace it.
 fn Cutter.is_large(self, value: Draft) -> Bool {
-  @size(value.text) > @pile.rules.limit / 4
+  @fills_a_quarter(value.text)
     and @is_smaller(draft.link(Piece(value.text).id, value).text, value.text)
+}
+
+// A measure may count a long key, or a whole block, for even the smallest body. A size then says
+// little, so it takes four copies to tell.
+fn Cutter.fills_a_quarter(self, body: Str) -> Bool {
+  quarter = @pile.rules.limit / 4
+  @size(body) > quarter and (@size("0") <= quarter / 2 or not @fits(format.list([body; 4])))
 }
 
 // Bytes break a tie, or a measure in whole blocks would never see what a link saves.
