@@ -6,6 +6,7 @@
 - **What is "the wrong version" wrong against?** Against the root id that the reader is given. Keeping the current root id is the caller's job, and an old root id reads the old version.
 - **Should a record be refused if it can't be cut for cheap edits?** No: what fits is accepted, and that outranks rule 7. So if the limit has no room to keep track of its groups, each inseparable value gets a link, and an edit to one rewrites every piece that links to its group. That happens at limits under about 300 bytes, when the ids of the groups in one object (about 75 bytes each) outgrow a piece, and when a measure finds a group over the limit only in the order that it's stored.
 - **Is it a small edit to join two hints' values into one group, or to part them?** It's taken not to be. If two hints share only the currency, then adding or removing the currency may rewrite, once, the pieces that one hint's values came from. Changing the currency doesn't.
+- **Is it a small edit if the hints change too?** It's taken not to be. A slot names its hint by its position in `inseparable`, so adding or removing a hint may rewrite every piece with slots for the later ones. That hurts a caller who makes a hint for each entry. Adding hints at the end, and leaving `[]` in place of one that goes, avoids it. Links in place of slots would too, but each takes about 85 bytes.
 
 ## Rules that must always hold
 1. Every piece fits the limit by my own measure, links included.
@@ -19,7 +20,7 @@
 
 ## Other rules
 - A number or a field's name is never cut, so one that's over the limit is refused.
-- A wide object may be refused if its names share a start of nearly half the limit, since its links have to tell them apart.
+- A wide object may be refused if its names share a start longer than half the limit less about 100 bytes, since its links have to tell them apart.
 - Ranges nest at most 998 deep. A measure that lets so little share a piece that a list needs more gets `no_room_for_links`.
 - A hint's path that the record doesn't have is skipped, so that hints can name optional fields. One that isn't a JSON Pointer fails with `InvalidPath`.
 - Hints that share a value, or of which one names a value inside the other's, are joined into one.

@@ -59,14 +59,15 @@ A record is a `json.Tree`, and a path is a JSON Pointer, such as `/orders/3/tota
 - Two records with a part in common get the same id for it. That's why the keys above start with the record's own: otherwise deleting one record's old pieces could break another.
 - Let one writer at a time save a record. A reader that's still on the old root gets `missing` once its pieces are deleted, and should start again from the new root.
 - Update readers before writers. A copy of the package that doesn't know slots or abridged orders (both below) reports them as `malformed`.
+- A newer copy of the package may cut a record in other places. It reads what's stored, but its first save may rewrite all of it.
 - A link takes about 100 bytes, so a limit under about 300 may be refused. A record may be 256 levels deep.
 
 ## How it cuts
-Whatever fits stays whole. An object that doesn't fit loses its largest members first. A long list, a wide object or a long string is cut into ranges, at places chosen by their contents, so the same record and rules always give the same pieces. Those are about 70% full. An edit usually rewrites the piece that it's in and those that lead to it, which is two or three at a limit like 400 KB, and now and then a few neighbors. A wide object that isn't sorted also has a list of its names' order, which is abridged where a long streak of them is sorted. Adding, removing or moving a name rewrites a few pieces of that too.
+Whatever fits stays whole. An object that doesn't fit loses its largest members first. If it's still too wide, each member that fills a quarter of a piece keeps a piece to itself. A long list, a wide object or a long string is cut into ranges, at places chosen by their contents, so the same record and rules always give the same pieces. Those are about 70% full. An edit usually rewrites the piece that it's in and those that lead to it, which is two or three at a limit like 400 KB, and now and then a few neighbors. A wide object that isn't sorted also has a list of its names' order, which is abridged where a long streak of them is sorted. Adding, removing or moving a name rewrites a few pieces of that too.
 
-Inseparable values that a cut would part move to a piece of their own. If there are more than two, each leaves a slot that doesn't name that piece. So changing, adding or removing one writes about as much as it would without the hint, plus that piece and those that lead to it. NOTES.md has the two exceptions, which are very tight limits and edits that join or part two hints' values. internal/format.stet describes the bodies.
+Inseparable values that a cut would part move to a piece of their own. If there are more than two, each leaves a slot that doesn't name that piece. So changing, adding or removing one writes about as much as it would without the hint, plus that piece and those that lead to it. NOTES.md has the three exceptions, which are very tight limits, edits that join or part two hints' values, and changes to the list of hints. internal/format.stet describes the bodies.
 
-On one core, 5 MB takes about 0.2 s to split and 0.05 s to read, and 100 MB takes 3 to 9 s to split. Splitting takes longer if the oversized part is deep, since it's measured again at each level.
+On one core, 5 MB takes about 0.2 s to split and 0.05 s to read, and 100 MB takes 3 to 9 s to split. Splitting takes longer if the oversized part is deep, since it's measured again at each level. It also starts again whenever a cut parts inseparable values, so a hint for each few neighbors in a long list is slow: 39 MB with 50,000 such hints takes about 40 s.
 
 ## What's proved, and what isn't
 **Proved:**
@@ -74,7 +75,7 @@ On one core, 5 MB takes about 0.2 s to split and 0.05 s to read, and 100 MB take
 - `changes_from` writes or keeps every piece of the new version, never writes one that's stored, and deletes exactly the stored ones that the new version doesn't have.
 - A piece's id is the hash of its body. The check on a fetched body accepts it exactly when it has the hash that was asked for, and otherwise reports it as missing or mismatched.
 - `reassemble`, `read` and `pieces_for` make that check on every answer from `fetch`. If it fails, so does the call, with that same error. They decode only bodies that passed, and the pieces that they remember are only those. proved.stet states this for a store that may answer anything, or fail.
-- Two steps of cutting: a long string's parts join up to the string, and the name that starts a range of a wide object sorts after the member before it, and not after its own first member.
+- Two steps of cutting: a long string's parts join up to the string, and the short name that's made to tell two members of a wide object apart sorts between them. That each range gets the right one of those names is only tested, and `read` relies on it.
 
 Those proofs stop at the piece. Telling versions apart by hash assumes that nobody can make SHA-256 collide. That a read follows the right links, and builds the right value from what it opened, is checked or tested as below. The proofs about reading don't cover a `fetch` that itself calls this package.
 

@@ -110,3 +110,16 @@ test "hints add a few writes if the lines differ in little but their inseparable
   hinted = writes(record, edits, Rules { limit: 64_000, inseparable: [prices] })
   expect hinted <= writes(record, edits, Rules { limit: 64_000 }) + 4 * edits.size
 }
+
+// Each transfer has three entries, and a hint of its own.
+test "a hint that's emptied, and not removed, leaves the other hints' pieces alone" {
+  entries = List.filled_by(9000, at => Tree.text("entry {at} of the ledger, for the north depot"))
+  hints = List.filled_by(3000, number => List.filled_by(3, at => "/{number * 3 + at}"))
+  stored = splitter.split(:list(entries), Rules { limit: 16_000, inseparable: hints }).pieces.keys()
+
+  // The first transfer goes, so each of the others has the paths that the one before it had.
+  var inseparable = copy hints[..2999]
+  inseparable.insert(0, [])
+  after = splitter.split(:list(copy entries[3..]), Rules { limit: 16_000, inseparable })
+  expect stored.size > 35 and after.changes_from(stored).write.size <= 4
+}
