@@ -16,7 +16,7 @@ pub port Store {
 // The store is asked only by `Shelf.open`, and `open` below says what that does with the answer.
 claim before Store.get(_) inside Shelf.open { not Store.get called }
 
-pub type Reading = whole | value_at(Text) | pieces_for(Text)
+pub type Reading = whole | value_at(Text) | pieces_for(Text) | unneeded(List<Id>)
 
 export fn read(root: Id, reading: Reading) fails Offline | ReadError | InvalidPath {
   // Nothing is decoded but what the store has just returned under that piece's own id.
@@ -28,6 +28,7 @@ export fn read(root: Id, reading: Reading) fails Offline | ReadError | InvalidPa
     :whole => _ = splitter.reassemble(root, id => Store.get(id))
     :value_at(path) => _ = splitter.read(root, path, id => Store.get(id))
     :pieces_for(path) => _ = splitter.pieces_for(root, path, id => Store.get(id))
+    :unneeded(stored) => _ = splitter.unneeded([root], stored, id => Store.get(id))
   }
 }
 

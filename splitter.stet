@@ -8,6 +8,7 @@ import ./internal/groups
 import ./internal/layout
 import ./internal/piece
 import ./internal/pointer
+import ./internal/reach
 import ./internal/reader { Reader }
 import ./internal/rules { max_depth, nests_within }
 
@@ -138,4 +139,33 @@ pub fn pieces_for<E>(root: Id, path: Str, fetch: fn(Id) -> Text? fails E) -> Lis
   var reader = Reader()
   _ = reader.read(root, pointer.parse(path), fetch)
   reader.ids()
+}
+
+// Returns the ids in `stored` that none of the versions with these roots needs, once each and in
+// the same order. It fetches each needed piece once, and fails if one is missing or damaged.
+//
+// A version that's being saved isn't safe until its root is among those to keep.
+pub fn unneeded<E>(roots: [Id], stored: [Id], fetch: fn(Id) -> Text? fails E) -> List<Id>
+    fails E | ReadError {
+  claim every piece.verify(_, _) failed error { fails ReadError(error) } except [fetch]
+
+  // No chain of links from a root leads to an id that's listed.
+  claim if succeeds {
+    any kept: reach.Links {
+      reach.is_closed(kept)
+        and (every root in roots { kept.has(root) })
+        and every id in stored { result.has(id) != kept.has(id) }
+    }
+  }
+
+  claim if succeeds {
+    every id in result { stored.has(id) }
+  }
+
+  claim if roots.is_empty() {
+    succeeds and every id in stored { result.has(id) }
+  }
+
+  needed = reach.from_roots(roots, fetch)
+  Set.of(stored).keys().filter(id => not needed.has(id))
 }

@@ -57,6 +57,20 @@ pub data Range { id: Id, count: Size, from: Text?, slots: SlotCounts }
 pub type Label = Size
 pub type SlotCounts = List<(Label, Size)>
 
+// The ids of the pieces that a node names.
+pub fn Node.targets(self) -> List<Id> {
+  match self {
+    :scalar(_) | :slot(_) => []
+    :link(id, _) | :item_link(id, _) => [id]
+    :range(range) => [range.id]
+    :list(entries) | :long_text(entries) => entries.flat_map(entry => entry.targets())
+    :object(members) => members.flat_map(((_, value)) => value.targets())
+    :with_groups(groups, inner) => groups.map(((_, id)) => id) + inner.value.targets()
+    :wide_object(members, order) =>
+      members.flat_map(entry => entry.targets()) + (order?.targets() else [])
+  }
+}
+
 // Appends a value that has no links in it.
 pub fn write(edit out: Text, value: Tree) {
   match value {

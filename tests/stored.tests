@@ -96,3 +96,11 @@ test "the stored versions have every part of the format" {
   )
   expect roots.any(((name, _)) => file("{name}.txt").contains("\"{part}\":"))
 }
+
+test "clearing keeps every piece of a stored version, and none of the others" {
+  (name, root) = roots[each(0..roots.size)]
+  store = store_of(name)
+  stored = roots.flat_map(((other, _)) => store_of(other).keys()).filter_map(id => Id.of(id))
+  expect splitter.unneeded([root], stored, id => store.get(id))
+    == Set.of(stored).keys().filter(id => not store.has(id))
+}
