@@ -35,6 +35,18 @@ pub fn Reader.read<E>(edit self, root: Id, steps: [Text], fetch: fn(Id) -> Text?
   }
 }
 
+// Returns what's in a piece, without following its links.
+pub fn Reader.open<E>(edit self, id: Id, fetch: fn(Id) -> Text? fails E) -> Frozen<Node>
+    fails E | ReadError {
+  @shelf.open(id, fetch)
+}
+
+// Returns the value of a node that has no slots.
+pub fn Reader.value_of<E>(edit self, node: Node, fetch: fn(Id) -> Text? fails E) -> Tree
+    fails E | ReadError {
+  @expand(node, fetch) catch TooDeep { fail ReadError.malformed }
+}
+
 fn Reader.open_item<E>(edit self, id: Id, item: Size, fetch: fn(Id) -> Text? fails E) -> Node {
   :list(items) = @shelf.open(id, fetch).value else fail ReadError.malformed
   items.get(item) else fail ReadError.malformed
@@ -73,7 +85,7 @@ fn Reader.follow<E>(
 }
 
 // Returns a range's entries, which have to stand for as many items as its link says.
-fn Reader.open_range<E>(edit self, range: Range, fetch: fn(Id) -> Text? fails E) -> List<Node> {
+pub fn Reader.open_range<E>(edit self, range: Range, fetch: fn(Id) -> Text? fails E) -> List<Node> {
   target = @shelf.open(range.id, fetch)
   :list(entries) = target.value else fail ReadError.malformed
   if entries.sum(entry => i128(item_count(entry))) != range.count { fail ReadError.malformed }
@@ -81,7 +93,7 @@ fn Reader.open_range<E>(edit self, range: Range, fetch: fn(Id) -> Text? fails E)
   entries
 }
 
-fn item_count(entry: Node) -> Size {
+pub fn item_count(entry: Node) -> Size {
   if entry is :range(range) { range.count } else { 1 }
 }
 
@@ -287,7 +299,7 @@ fn join_members(take pairs: List<Tree>, order: Tree?) -> Tree fails ReadError {
 }
 
 // Spells out a wide object's list of names.
-fn names_of(order: Tree, sorted: [Text]) -> List<Text> fails ReadError {
+pub fn names_of(order: Tree, sorted: [Text]) -> List<Text> fails ReadError {
   :list(entries) = order else fail :malformed
   var names = List<Text>()
   for entry in entries {
