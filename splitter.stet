@@ -4,6 +4,7 @@ pub module
 
 import json { Tree }
 import ./internal/cutter
+import ./internal/edits
 import ./internal/groups
 import ./internal/layout
 import ./internal/piece
@@ -11,8 +12,11 @@ import ./internal/pointer
 import ./internal/reach
 import ./internal/reader { Reader }
 import ./internal/rules { max_depth, nests_within }
+import ./internal/sketch { Sketch }
 
+pub type Edit = edits.Edit
 pub type Id = piece.Id
+pub type InvalidEdit = edits.InvalidEdit
 pub type InvalidPath = pointer.InvalidPath
 pub type Piece = piece.Piece
 pub type ReadError = piece.ReadError
@@ -139,6 +143,28 @@ pub fn pieces_for<E>(root: Id, path: Str, fetch: fn(Id) -> Text? fails E) -> Lis
   var reader = Reader()
   _ = reader.read(root, pointer.parse(path), fetch)
   reader.ids()
+}
+
+// A new version. Do the writes in order, and then switch to its root.
+pub data Edited { root: Id, write: List<Piece> }
+
+// Makes edits to a stored version, each to the result of the last, and fetches only the pieces that
+// they need. `rules` have to be the ones that the version was made with. No piece that was fetched,
+// or whose id is in `stored`, is written again.
+pub fn apply<E>(
+  root: Id,
+  changes: [Edit],
+  rules: Rules,
+  fetch: fn(Id) -> Text? fails E,
+  stored: [Id] = [],
+) -> Edited fails E | ReadError | InvalidEdit | Refusal | InvalidPath {
+  if changes.is_empty() { return Edited { root, write: [] } }
+  var record = Sketch(root)
+  for position, change in changes { edits.apply(edit record, change, position, fetch) }
+  if not record.nests_within(sketch.root, max_depth) { fail Refusal.too_deep }
+
+  version = split(record.value_of(sketch.root, fetch), rules)
+  Edited { root: version.root, write: version.changes_from(record.reader.ids() + stored).write }
 }
 
 // Returns the ids in `stored` that none of the versions with these roots needs, once each and in

@@ -2,10 +2,11 @@
 // it, and until then it's only a link. What has been opened can be changed in place.
 
 import json { Tree }
-import ./format { Label, Node, Range, SlotCounts, max_range_depth }
+import ./format { Label, Node, Range, SlotCounts }
 import ./piece { Id, ReadError }
 import ./pointer
 import ./reader { Reader }
+import ./rules
 
 // A position in `Sketch.parts`. It stays with its value, whatever moves around that.
 pub type Ref = Size
@@ -403,5 +404,92 @@ pub fn Sketch.value_of<E>(edit self, at: Ref, fetch: fn(Id) -> Text? fails E) ->
     :object(members) =>
       json.from_members(members.map((name, value) => (name[..], @value_of(value, fetch))))
     :wide_object(_) | :link(_, _) | :group_item(_, _) => panic("it was opened and narrowed")
+  }
+}
+
+// Opens a value far enough to see what kind it is.
+// allow(may-not-terminate): each pass opens a piece, and an id fixes all that's behind it.
+pub fn Sketch.enter<E>(edit self, at: Ref, fetch: fn(Id) -> Text? fails E) fails E | ReadError {
+  while @parts[at] is :link(_, _) | :group_item(_, _) { @open(:value(at), fetch) }
+  @take_apart(at)
+}
+
+// Returns none unless this is a list that has been entered.
+pub fn Sketch.length(self, at: Ref) -> Size? {
+  :list(top) = @parts[at] else return none
+  @stretches[top].count
+}
+
+pub fn Sketch.set(edit self, at: Ref, take value: Tree) { @parts[at] = :plain(value) }
+
+// Returns the spot for a key, once it has items.
+// allow(may-not-terminate): each pass opens a piece, and an id fixes all that's behind it.
+fn Sketch.open_spot<E>(edit self, top: StretchRef, key: Key, fetch: fn(Id) -> Text? fails E) -> Spot
+    fails E | ReadError {
+  loop {
+    spot = @spot(top, key)
+    if @stretches[spot.stretch].contents is :items(_) { return spot }
+    @open(:stretch(spot.stretch), fetch)
+  }
+}
+
+// Makes room for an item at this index, or for a member with this new name, and returns its place.
+pub fn Sketch.insert<E>(edit self, parent: Ref, key: Key, fetch: fn(Id) -> Text? fails E) -> Ref
+    fails E | ReadError {
+  @narrow(parent, fetch)
+  value = @add(:plain(:null))
+  match (edit @parts[parent], key) {
+    (:object(members), :name(name)) => members[name] = value
+    (:list(top), :index(_)) => {
+      spot = @open_spot(copy top, key, fetch)
+      @change_items(spot, items => items.insert(spot.index, Item { name: "", value }))
+    }
+    else => panic("the key suits the parent")
+  }
+
+  value
+}
+
+// Takes out an item or a member that has been found.
+pub fn Sketch.remove<E>(edit self, parent: Ref, key: Key, fetch: fn(Id) -> Text? fails E)
+    fails E | ReadError {
+  @narrow(parent, fetch)
+  match (edit @parts[parent], key) {
+    (:object(members), :name(name)) => members.retain((other, _) => other != name)
+    (:list(top), :index(_)) => {
+      spot = @spot(top, key)
+      @change_items(spot, items => _ = items.remove(spot.index))
+    }
+    else => panic("the key suits the parent")
+  }
+}
+
+fn Sketch.change_items(edit self, spot: Spot, change: fn(edit List<Item>)) fails ReadError {
+  edit stretch = @stretches[spot.stretch]
+  :items(items) = edit stretch.contents else panic("the spot is open")
+  change(edit items)
+  growth = items.size - stretch.count
+  stretch.count = items.size
+  if items.size > 2 * most_items {
+    chunks = @add_items(copy items, copy stretch.from)
+    :opened(inner) =
+      edit @stretches[spot.around[spot.around.size - 1]].contents else panic("it was found there")
+    at = inner.find(spot.stretch) else panic("it was found there")
+    inner = inner[..at] + chunks + inner[at + 1..]
+  }
+
+  for at in spot.around {
+    @stretches[at].count = Size.of(@stretches[at].count + growth) else fail :malformed
+  }
+}
+
+// Whether what's in view has at most this many levels of lists and objects. The rest is as deep as
+// it was when it was stored.
+pub fn Sketch.nests_within(self, at: Ref, levels: Int) -> Bool {
+  match @parts[at] {
+    :plain(value) => rules.nests_within(value, levels)
+    :object(_) | :list(_) | :wide_object(_) =>
+      levels > 0 and @children(at).shown.all(item => @nests_within(item.value, levels - 1))
+    :long_text(_) | :link(_, _) | :group_item(_, _) => true
   }
 }

@@ -1,0 +1,69 @@
+// What an edit means, and when one can't apply.
+
+import json { Tree }
+import ./piece { Id, ReadError }
+import ./pointer
+import ./sketch { Key, Ref, Sketch }
+
+// Each path is a JSON Pointer, in which "*" is only a name.
+pub type Edit =
+  // Changes a value that's there. A member keeps its place.
+  | replace(path: Text, value: Tree)
+  // Gives an object a new last member, or replaces the one of that name. In a list, it inserts
+  // before that position, and the list's length or "-" appends.
+  | add(path: Text, value: Tree)
+  | remove(path: Text)
+
+// The edit at this position in the list, counting from 0, has a path that isn't a JSON Pointer, or
+// that it can't apply to.
+pub data InvalidEdit { position: Size, path: Text }
+
+pub InvalidEdit is Shown {
+  fn text(self) -> Text { "edit {@position} can't apply at {json.quote(@path)}" }
+}
+
+fn Edit.path(self) -> Str {
+  match self {
+    :replace(path, _) | :add(path, _) | :remove(path) => path
+  }
+}
+
+fn Edit.value(self) -> read Tree? {
+  match self {
+    :replace(_, value) | :add(_, value) => value
+    :remove(_) => none
+  }
+}
+
+pub fn apply<E>(edit record: Sketch, change: Edit, position: Size, fetch: fn(Id) -> Text? fails E)
+    fails E | ReadError | InvalidEdit {
+  invalid = InvalidEdit { position, path: change.path() }
+  var steps = pointer.parse(change.path()) catch _ { fail invalid }
+  last = steps.pop() else return record.set(sketch.root, change.value() else fail invalid)
+
+  var parent = sketch.root
+  for step in steps { parent = record.child(parent, step, fetch) else fail invalid }
+  record.enter(parent, fetch)
+  key = key_in(record, parent, last, change) else fail invalid
+
+  is_insertion =
+    change is :add(_, _) and (key is :index(_) or record.child(parent, last, fetch) is none)
+  target = if is_insertion {
+    record.insert(parent, key, fetch)
+  } else {
+    record.child(parent, last, fetch) else fail invalid
+  }
+
+  match change.value() {
+    some(value) => record.set(target, value)
+    none => record.remove(parent, key, fetch)
+  }
+}
+
+// What the last step of an edit's path names in this parent.
+fn key_in(record: Sketch, parent: Ref, step: Str, change: Edit) -> Key? {
+  if record.parts[parent] is :object(_) | :wide_object(_) { return :name(step) }
+  length = try record.length(parent)
+  index = if step == "-" { length } else { try pointer.index(step) }
+  if index < length or index == length and change is :add(_, _) { :index(index) } else { none }
+}

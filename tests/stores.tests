@@ -1,0 +1,113 @@
+// A store that holds one record, beside a plain copy of the record that gets the same edits. The
+// plain edits are written from the ticket's words, and all of this uses only what a caller can.
+
+import json { Tree }
+import splitter { Edit, Id, Rules, Split }
+import ../helpers { parse }
+
+// Returns none if the edit can't apply.
+pub fn edited(take record: Tree, change: Edit) -> Tree? {
+  path = match change {
+    :replace(path, _) | :add(path, _) | :remove(path) => path
+  }
+
+  if path.is_empty() {
+    return match change {
+      :replace(_, value) | :add(_, value) => value
+      :remove(_) => none
+    }
+  }
+
+  if not path.starts_with("/") or path.replace("~0", "_").replace("~1", "_").contains("~") {
+    return none
+  }
+
+  steps = path[1..].split('/').map(step => step.replace("~1", "/").replace("~0", "~"))
+  if edit_inside(edit record, steps, change) { record } else { none }
+}
+
+fn edit_inside(edit value: Tree, steps: [Text], change: Edit) -> Bool {
+  step = steps[0]
+  if edit value is :list(items) {
+    at = if step == "-" { items.size } else { step.to_int() else return false }
+    if at < 0 or step != "-" and step != "{at}" { return false }
+    if steps.size > 1 {
+      return at < items.size and edit_inside(edit items[at], steps[1..], change)
+    }
+
+    match change {
+      :add(_, new) if at <= items.size => items.insert(at, new)
+      :replace(_, new) if at < items.size => items[at] = new
+      :remove(_) if at < items.size => _ = items.remove(at)
+      else => return false
+    }
+
+    return true
+  }
+
+  if steps.size > 1 {
+    return value.get(step) is not none
+      and value.edit_at([step], inner => edit_inside(edit inner, steps[1..], change)) == true
+  }
+
+  match change {
+    :add(_, new) => value.put(step, new)
+    :replace(_, new) => value.get(step) is not none and value.put(step, new)
+    :remove(_) => value.remove(step) is not none
+  }
+}
+
+pub fn replacing(path: Str, value: Str) -> Edit { :replace(path, parse(value)) }
+
+pub fn adding(path: Str, value: Str) -> Edit { :add(path, parse(value)) }
+
+pub data Store { rules: Rules, bodies: Map<Id, Text>, root: Id, record: Tree }
+
+// How many pieces a call fetched, and how many it gave to be written.
+pub data Cost { fetched: Int, written: Int }
+
+pub fn Store.new(take record: Tree, take rules: Rules) -> Store {
+  cut = splitter.split(record, rules)
+  bodies = Map.of(cut.pieces.values(), piece => (piece.id, piece.body))
+  Store { rules, bodies, root: cut.root, record }
+}
+
+// Makes the edits in one call, stores the result, and checks what every call promises of its
+// fetches and its writes.
+pub fn Store.apply(edit self, changes: [Edit]) -> Cost {
+  var fetched = Set<Id>()
+  version = splitter.apply(@root, changes, @rules, id => {
+    expect fetched.add(id)
+    @bodies.get(id)
+  })
+
+  var unwritten = Set.of(version.write.map(piece => piece.id))
+  expect unwritten.size == version.write.size
+  for piece in version.write {
+    expect @rules.measure(piece.body) <= @rules.limit and not fetched.has(piece.id)
+    expect not unwritten.any(id => piece.body.contains(id))
+    expect piece.id == version.root
+      or version.write.any(other => other.body.contains(piece.id))
+      or @bodies.has(piece.id)
+
+    _ = unwritten.swap_remove(piece.id)
+    @bodies[piece.id] = piece.body
+  }
+
+  @root = version.root
+  for change in changes {
+    @record = edited(replace(edit @record, :null), change) else panic("it was accepted")
+  }
+
+  Cost { fetched: fetched.size, written: version.write.size }
+}
+
+pub fn Store.read(self, path: Str = "") -> Tree? {
+  splitter.read(@root, path, id => @bodies.get(id))
+}
+
+pub fn Store.is_right(self) -> Bool { @read() == @record }
+
+pub fn Store.pieces_for(self, path: Str = "") -> List<Id> {
+  splitter.pieces_for(@root, path, id => @bodies.get(id))
+}
