@@ -93,17 +93,21 @@ pub fn as_stored(value: Tree) -> Text {
 
 // The piece that has all of a value, if one does. Reading the value then ends at that piece, which
 // has its text, and needs no more than finding that it has no such member.
-fn piece_of(cut: Split, spot: Spot) -> Id? {
-  needed = cut.pieces_for(spot.path)
+fn piece_of(root: Id, bodies: Map<Id, Text>, spot: Spot) -> Id? {
+  needed = splitter.pieces_for(root, spot.path, id => bodies.get(id))
   last = try needed.last()
-  is_whole = needed == cut.pieces_for("{spot.path}/nowhere")
-    and (try cut.body(last)).contains(as_stored(spot.value))
+  is_whole = needed == splitter.pieces_for(root, "{spot.path}/nowhere", id => bodies.get(id))
+    and bodies[last].contains(as_stored(spot.value))
   if is_whole { last } else { none }
 }
 
-pub fn is_together(cut: Split, tied: [Spot]) -> Bool {
-  pieces = tied.map(spot => piece_of(cut, spot))
+pub fn are_together_in(root: Id, bodies: Map<Id, Text>, tied: [Spot]) -> Bool {
+  pieces = tied.map(spot => piece_of(root, bodies, spot))
   pieces.all(piece => piece is not none and piece == pieces[0])
+}
+
+pub fn is_together(cut: Split, tied: [Spot]) -> Bool {
+  are_together_in(cut.root, Map.of(cut.pieces.values(), piece => (piece.id, piece.body)), tied)
 }
 
 test "the generated hints lead to links, to slots and to refusals" {

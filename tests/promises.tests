@@ -7,10 +7,10 @@ import ../helpers { bodies, restored }
 import ./hints { as_stored, hints_for, is_together, joined_with, ties }
 import ./records { Maker, Spot, numbers_in }
 
-type Measure = bytes | characters | escaped | blocks | noisy
+pub type Measure = bytes | characters | escaped | blocks | noisy
 
 // Each has room for a few links at a limit of 300.
-fn size_by(body: Str, measure: Measure) -> Int {
+pub fn size_by(body: Str, measure: Measure) -> Int {
   match measure {
     :bytes => body.size
     :characters => body.char_count()
@@ -21,8 +21,8 @@ fn size_by(body: Str, measure: Measure) -> Int {
   }
 }
 
-type Limit = Int where 300 <= it <= 1500
-type AnyLimit = Int where 0 <= it <= 1000
+pub type Limit = Int where 300 <= it <= 1500
+pub type AnyLimit = Int where 0 <= it <= 1000
 
 test "a record is never refused, its pieces fit, and it comes back" (
   seed: u64,
@@ -60,9 +60,9 @@ test "at any limit, a record is refused or comes back" (
 }
 
 // Measures that no store would have. They steer the cutter into corners that a size doesn't.
-type Whim = sometimes_huge | huge_with_markers | costly_markers | counts_commas | negative
+pub type Whim = sometimes_huge | huge_with_markers | costly_markers | counts_commas | negative
 
-fn size_at_whim(body: Str, whim: Whim, seed: u64) -> Int {
+pub fn size_at_whim(body: Str, whim: Whim, seed: u64) -> Int {
   is_unlucky = xxh.xxh64(body, seed) % (2 + seed % 30) == 0
   markers = body.count(`{"$`) - body.count(`{"$$`)
   match whim {

@@ -1,0 +1,131 @@
+// Makes long series of generated edits to stored versions, and tries every promise after each call.
+
+import json { Tree }
+import splitter { Edit, Id, InvalidEdit, Refusal, Rules }
+import ./hints { are_together_in, hints_for, ties }
+import ./promises { AnyLimit, Limit, Measure, Whim, size_at_whim, size_by }
+import ./records { Maker, Spot }
+import ./stores { Store, edited }
+
+const new_names: List<Text> = ["a", "c", "$b", "*", "-", "", "0", "b7", "order3", "zz", "é1"]
+
+// An edit that nearly always applies. Half of them are near a path that a hint names.
+pub fn edit_for(record: Tree, hints: [List<Text>], edit maker: Maker) -> Edit {
+  spots = Spot { path: "", value: record }.all_within()
+  tied = ties(record, hints).flat_map(values => values)
+  among = if tied.is_empty() or maker.rng.below(2) == 0 { spots } else { tied }
+  var path = among[maker.rng.below(among.size)].path
+  while not path.is_empty() and maker.rng.below(4) == 0 { path = parent_of(path) }
+  if path.is_empty() and maker.rng.below(8) > 0 { path = "/0" }
+
+  // A copy of a neighbor is likely to have what a hint's wildcard matches.
+  neighbors = spots.filter(spot => parent_of(spot.path) == parent_of(path))
+  value = match maker.rng.below(8) {
+    0..=2 if maker.rng.choice(neighbors) is some(spot) and spot.value.json().size < 1000 =>
+      spot.value
+    3 => maker.value(maker.rng.below(1500))
+    else => maker.value(maker.rng.below(60))
+  }
+
+  match maker.rng.below(8) {
+    0..=1 => :replace(path, value)
+    2..=4 => :remove(path)
+    5..=6 => :add(path, value)
+    else => {
+      is_list = spots.any(spot => spot.path == parent_of(path) and spot.value is :list(_))
+      :add("{parent_of(path)}/{if is_list { "-" } else { new_names[maker.rng.below(11)] }}", value)
+    }
+  }
+}
+
+fn parent_of(path: Str) -> Text { path.cut_last('/').0 }
+
+// Makes one call of a few edits, which has to end as the plain edits and a split would.
+pub fn try_call(edit store: Store, edit maker: Maker, refuses_as_a_split: Bool = true) {
+  var changes = List<Edit>(), record = copy store.record
+  for position in 0..if maker.rng.below(3) == 0 { 1 + maker.rng.below(6) } else { 1 } {
+    changes.push(edit_for(record, store.rules.inseparable, edit maker))
+    record = edited(record, changes[position]) else {
+      expect store.apply(changes) fails InvalidEdit { position: failed, .. } and failed == position
+      return
+    }
+  }
+
+  before = Set.of(store.bodies.keys())
+  _ = store.apply(changes) catch Refusal {
+    if refuses_as_a_split { expect splitter.split(record, store.rules) fails _ }
+    return
+  }
+
+  expect store.is_right()
+  needed = Set.of(store.pieces_for())
+  expect store.bodies.all((id, _) => before.has(id) or needed.has(id))
+
+  // Later calls have only what clearing leaves.
+  for id in splitter.unneeded([store.root], store.bodies.keys(), id => store.bodies.get(id)) {
+    _ = store.bodies.swap_remove(id)
+  }
+
+  expect Set.of(store.bodies.keys()) == needed
+  for tied in ties(record, store.rules.inseparable) {
+    expect are_together_in(store.root, store.bodies, tied)
+  }
+
+  spot = maker.spot(record)
+  expect store.read(spot.path) == spot.value
+  expect_nothing_lingers(store)
+}
+
+// A maker's numbers have seven digits, and nothing else in a body does, once its ids are gone.
+fn expect_nothing_lingers(store: Store) {
+  kept = Set.of(long_numbers(store.record.json()))
+  for _, body in store.bodies { expect long_numbers(body).all(number => kept.has(number)) }
+}
+
+const punctuation = ascii_set(",:[]\{}")
+
+fn long_numbers(text: Str) -> List<Text> {
+  text.split_in(punctuation).filter_map(word => {
+    if word.size == 7 and word.to_u64() is not none { Text(word) } else { none }
+  })
+}
+
+test "edits without hints keep every promise" (seed: u64, limit: Limit, measure: Measure) {
+  set_time_limit(120s)
+  var maker = Maker(seed, is_varied: true)
+  var store = Store(maker.value(3000), Rules { limit, measure: size_by(_, measure) })
+  for _ in 0..8 { try_call(edit store, edit maker) }
+}
+
+test "edits under hints keep every promise" (seed: u64, limit: Limit, measure: Measure) {
+  set_time_limit(120s)
+  var maker = Maker(seed, is_varied: true)
+  record = maker.value(2000)
+  inseparable = hints_for(record, edit maker)
+  var store = Store(record, Rules { limit, measure: size_by(_, measure), inseparable }) catch _ {
+    return
+  }
+
+  for _ in 0..8 { try_call(edit store, edit maker) }
+}
+
+test "whatever the measure, the limit and the hints, an edit is refused or keeps its promises" (
+  seed: u64,
+  limit: AnyLimit,
+  whim: Whim,
+) {
+  set_time_limit(120s)
+  var maker = Maker(seed, is_varied: true)
+  record = maker.value(1000)
+  inseparable = if seed % 4 == 0 { [] } else { hints_for(record, edit maker) }
+  var store = Store(record, Rules {
+    limit,
+    measure: size_at_whim(_, whim, seed),
+    inseparable,
+  }) catch _ {
+    return
+  }
+
+  // A whim may find a part too large that a split, having cut elsewhere, never asks it about.
+  for _ in 0..8 { try_call(edit store, edit maker, refuses_as_a_split: false) }
+}
