@@ -11,6 +11,7 @@ import ./internal/piece
 import ./internal/pointer
 import ./internal/reach
 import ./internal/reader { Reader }
+import ./internal/recutter
 import ./internal/rules { max_depth, nests_within }
 import ./internal/sketch { Sketch }
 
@@ -163,8 +164,9 @@ pub fn apply<E>(
   for position, change in changes { edits.apply(edit record, change, position, fetch) }
   if not record.nests_within(sketch.root, max_depth) { fail Refusal.too_deep }
 
-  version = split(record.value_of(sketch.root, fetch), rules)
-  Edited { root: version.root, write: version.changes_from(record.reader.ids() + stored).write }
+  (new_root, pile) = recutter.cut(edit record, rules, fetch)
+  known = Set.of(record.reader.ids() + stored)
+  Edited { root: new_root, write: pile.pieces.values().filter(piece => not known.has(piece.id)) }
 }
 
 // Returns the ids in `stored` that none of the versions with these roots needs, once each and in

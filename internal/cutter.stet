@@ -15,7 +15,7 @@ import ./runs { Run, Sequence }
 // one. So a group with more values than this gets slots.
 const most_links = 2
 
-type Cutter {
+pub type Cutter {
   pile: Pile,
   groups: read Groups,
   // The groups that get pieces of their own, as was settled before the cutting began.
@@ -29,7 +29,7 @@ type Cutter {
 }
 
 // An item of a list that's being cut, or the link to a range of `count` items.
-data Entry {
+pub data Entry {
   draft: Draft,
   count: Size = 1,
   // How many ranges lie between it and its deepest item.
@@ -38,7 +38,7 @@ data Entry {
   from: Text? = none,
 }
 
-fn Entry.is_range(self) -> Bool { @depth > 0 }
+pub fn Entry.is_range(self) -> Bool { @depth > 0 }
 
 fn Entry.of_text(text: Str) -> Entry { Entry { draft: Draft { text: json.quote(text) } } }
 
@@ -49,19 +49,28 @@ fn Entry.salt(self) -> u64 {
 }
 
 // Returns the root's id, and all of the pieces.
+pub fn cut_record(record: Tree, groups: Groups, rules: Rules) -> (Id, Pile) fails Refusal {
+  cut_by(groups, rules, cutter => cutter.cut(record, ""))
+}
+
+// The same, where `cut_root` cuts the record until the rest would fit in a piece.
 //
 // A group is cheapest where it is, so the first attempt leaves them all in place. Any that end up
 // scattered get a piece each, and it starts again. Those can't be scattered twice, so this ends.
 //
 // Slots are never the reason for a refusal. A tight limit may have no room for their counts, and a
 // measure may find a group larger in their order, so a refusal starts it all again with links.
-pub fn cut_record(record: Tree, groups: Groups, rules: Rules) -> (Id, Pile) fails Refusal {
+pub fn cut_by(
+  groups: Groups,
+  rules: Rules,
+  cut_root: fn(edit Cutter) -> Draft fails Refusal,
+) -> (Id, Pile) fails Refusal {
   var apart = Set<Size>(), may_use_slots = true
   loop {
     var cutter = Cutter { pile: Pile(rules), groups }
     root = {
       for group in apart { cutter.set_apart(group, may_use_slots) }
-      cutter.store(cutter.cut(record, ""), "")
+      cutter.store(cut_root(edit cutter), "")
     } catch refusal {
       if cutter.slotted.is_empty() { fail refusal }
       may_use_slots = false
@@ -95,7 +104,7 @@ fn Cutter.store_group(edit self, group: Group, take body: Text) -> Id fails Refu
 }
 
 // Moves parts of a value out until the rest would fit in a piece of its own, and returns the rest.
-fn Cutter.cut(edit self, value: Tree, path: Str) -> Draft fails Refusal {
+pub fn Cutter.cut(edit self, value: Tree, path: Str) -> Draft fails Refusal {
   rest = @cut_to_fit(value, path)
   if @slotted.has(path) { @fill_slots(rest, path) } else { rest }
 }
@@ -143,17 +152,20 @@ fn Cutter.whole(self, value: Tree, path: Str) -> Draft? {
 fn Cutter.cut_list(edit self, items: [Tree], path: Str) -> Draft fails Refusal {
   var entries = List<Entry>()
   for at, item in items {
-    var rest = @cut(item, pointer.child(path, "{at}"))
-    if not @fits("[{rest.text}]") { rest = @move_out(rest, path) }
-    entries.push(Entry { draft: rest })
+    entries.push(@item_entry(@cut(item, pointer.child(path, "{at}")), path))
   }
 
   @pack(entries, path, list => list)
 }
 
+// `path` is the list's.
+pub fn Cutter.item_entry(edit self, take item: Draft, path: Str) -> Entry fails Refusal {
+  Entry { draft: if @fits("[{item.text}]") { item } else { @move_out(item, path) } }
+}
+
 // Moves ranges of entries out, and then ranges of their links, until the list of what's left fits,
 // along with what `wrap` puts around it.
-fn Cutter.pack(edit self, take entries: List<Entry>, path: Str, wrap: fn(Str) -> Text) -> Draft
+pub fn Cutter.pack(edit self, take entries: List<Entry>, path: Str, wrap: fn(Str) -> Text) -> Draft
     fails Refusal {
   loop {
     var sequence = Sequence()
@@ -180,7 +192,8 @@ fn Cutter.pack(edit self, take entries: List<Entry>, path: Str, wrap: fn(Str) ->
 
 // Gives these entries a piece and returns its link, unless that would save nothing, or put an item
 // too deep to be read.
-fn Cutter.move_range(edit self, entries: [Entry], body: Str, path: Str) -> Entry? fails Refusal {
+pub fn Cutter.move_range(edit self, entries: [Entry], body: Str, path: Str) -> Entry?
+    fails Refusal {
   if entries is [only] and only.is_range() { return none }
   if entries.any(entry => entry.depth >= max_range_depth) { return none }
   count = entries.sum(entry => entry.count)
@@ -197,7 +210,9 @@ fn Cutter.move_range(edit self, entries: [Entry], body: Str, path: Str) -> Entry
 fn marks_in(entries: [Entry]) -> List<Mark> { entries.flat_map(entry => entry.draft.marks) }
 
 // Each entry in the sequence ends with a comma.
-fn list_of(sequence: Sequence, run: Run) -> Text { "[{sequence.text_of(run).trim_suffix(",")}]" }
+pub fn list_of(sequence: Sequence, run: Run) -> Text {
+  "[{sequence.text_of(run).trim_suffix(",")}]"
+}
 
 // Cuts a string between its characters.
 fn Cutter.cut_text(edit self, text: Str, path: Str) -> Draft fails Refusal {
@@ -211,10 +226,15 @@ fn Cutter.cut_object(edit self, fields: json.Fields, path: Str) -> Draft fails R
     values.push(@cut(fields.values[at], pointer.child(path, name)))
   }
 
-  moved =
-    @members_to_move(fields.names, values) else return @cut_wide_object(fields.names, values, path)
+  @join_members(fields.names, values, path)
+}
+
+// Makes an object from values that have been cut.
+pub fn Cutter.join_members(edit self, names: [Text], take values: List<Draft>, path: Str) -> Draft
+    fails Refusal {
+  moved = @members_to_move(names, values) else return @cut_wide_object(names, values, path)
   for at in moved { values[at] = @move_out(values[at], path) }
-  draft.object(fields.names, values)
+  draft.object(names, values)
 }
 
 // Returns the positions of the members that have to be replaced by links, which are the largest.
@@ -250,19 +270,24 @@ fn Cutter.cut_wide_object(edit self, names: [Text], values: [Draft], path: Str) 
   sorted = List.filled_by(names.size, at => at).sorted_by(at => names[at][..])
   var entries = List<Entry>(), previous: Str = ""
   for at in sorted {
-    name = names[at]
-    var pair = draft.pair(name, values[at])
-    if @is_large(values[at]) or not @fits("[{pair.text}]") {
-      pair = draft.pair(name, @move_out(values[at], path))
-    }
-
-    if not @fits("[{pair.text}]") { fail :too_large(pointer.child(path, name)) }
-    entries.push(Entry { draft: pair, from: separator(previous, name) })
-    previous = name
+    entries.push(@member_entry(names[at], values[at], separator(previous, names[at]), path))
+    previous = names[at]
   }
 
   order: Text? = if names.is_sorted() { none } else { @cut_order(names, sorted, path).text }
   @pack(entries, path, members => format.wide_object(members, order))
+}
+
+// `path` is the wide object's.
+pub fn Cutter.member_entry(edit self, name: Str, value: Draft, take from: Text, path: Str) -> Entry
+    fails Refusal {
+  var pair = draft.pair(name, value)
+  if @is_large(value) or not @fits("[{pair.text}]") {
+    pair = draft.pair(name, @move_out(value, path))
+  }
+
+  if not @fits("[{pair.text}]") { fail :too_large(pointer.child(path, name)) }
+  Entry { draft: pair, from }
 }
 
 // Returns a wide object's list of names, or a link to it, which leaves room for the members' links.
@@ -295,7 +320,7 @@ fn Cutter.cut_order(edit self, names: [Text], sorted: [Int], path: Str) -> Draft
 }
 
 // The shortest start of `name` that sorts after `previous`. It keeps long names out of links.
-fn separator(previous: Str, name: Str) -> Text {
+pub fn separator(previous: Str, name: Str) -> Text {
   // Reading a path picks a range by this, so a wrong one would have a member reported as absent.
   claim result <= name
   claim if previous < name { previous < result }
@@ -359,6 +384,6 @@ fn Cutter.store(edit self, body: Draft, path: Str) -> Id fails Refusal {
   id
 }
 
-fn Cutter.fits(self, body: Str) -> Bool { @pile.rules.fits(body) }
+pub fn Cutter.fits(self, body: Str) -> Bool { @pile.rules.fits(body) }
 
 fn Cutter.size(self, body: Str) -> Int { @pile.rules.measure(body) }

@@ -168,6 +168,28 @@ fn unescape(name: Str) -> Str { name.strip_prefix("$") else name }
 
 fn is_marker(name: Str) -> Bool { name.starts_with("$") and not name.starts_with("$$") }
 
+// Writes a node as it was stored.
+pub fn encode(node: Node) -> Text {
+  match node {
+    :scalar(value) => value.json()
+    :list(entries) => encode_list(entries)
+    :object(members) => {
+      values = members.map(((_, value)) => encode(value))
+      object(members.map(((name, _)) => name), values.map(value => value[..]))
+    }
+    :link(id, slots) => link(id, slots)
+    :item_link(id, item) => item_link(id, item)
+    :with_groups(groups, inner) => with_groups(Map.of_pairs(groups), encode(inner.value))
+    :slot(label) => slot(label)
+    :range(marker) => range(marker.id, marker.count, marker.from, marker.slots)
+    :wide_object(members, order) =>
+      wide_object(encode_list(members), order.map(names => encode(names)))
+    :long_text(parts) => long_text(encode_list(parts))
+  }
+}
+
+fn encode_list(entries: [Node]) -> Text { "[{entries.map(entry => encode(entry)).join(",")}]" }
+
 pub fn decode(piece: Piece) -> Node fails ReadError {
   {
     document = json.parse_with(piece.body, json.Options { max_depth: 2 * max_nesting })

@@ -87,6 +87,35 @@ pub fn Sequence.divide(self, fits: fn(Run) -> Bool) -> List<Run> {
   runs
 }
 
+// Divides it into about as few runs as will fit, each with about the same weight. `weights` has one
+// for each entry.
+// allow(may-not-terminate): a run is either finished or replaced by two shorter ones.
+pub fn Sequence.divide_evenly(self, weights: [Int], fits: fn(Run) -> Bool) -> List<Run> {
+  require weights.size == @size()
+
+  var totals: List<i128> = [0]
+  for at, weight in weights { totals.push(totals[at] + weight) }
+
+  var runs = List<Run>(), waiting: List<Run> = [Run { from: 0, to: @size() }]
+  while waiting.pop() is some(run) {
+    var needed = 0, from = run.from
+    while from < run.to {
+      from = longest_run(from, run.to, fits).to
+      needed += 1
+    }
+
+    if needed == 1 { runs.push(run) }
+    if needed <= 1 { continue }
+    goal = totals[run.from] + (totals[run.to] - totals[run.from]) * (needed / 2) / needed
+    nearest = totals[run.from + 1..run.to].find_min_by(total => max(total - goal, goal - total))
+    gap = run.from + 1 + (nearest else panic("it has two entries"))
+    waiting.push(Run { from: gap, to: run.to })
+    waiting.push(Run { from: run.from, to: gap })
+  }
+
+  runs
+}
+
 // The run doubles until it's too long, so that no candidate is much larger than a piece.
 fn longest_run(from: Size, end: Size, fits: fn(Run) -> Bool) -> Run {
   require from < end

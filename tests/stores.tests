@@ -66,6 +66,10 @@ pub data Store { rules: Rules, bodies: Map<Id, Text>, root: Id, record: Tree }
 // How many pieces a call fetched, and how many it gave to be written.
 pub data Cost { fetched: Int, written: Int }
 
+pub fn Cost.is_within(self, fetched: Int, written: Int) -> Bool {
+  @fetched <= fetched and @written <= written
+}
+
 pub fn Store.new(take record: Tree, take rules: Rules) -> Store {
   cut = splitter.split(record, rules)
   bodies = Map.of(cut.pieces.values(), piece => (piece.id, piece.body))

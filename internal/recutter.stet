@@ -1,0 +1,103 @@
+// Turns an edited sketch into pieces. What hasn't been fetched keeps its link, and a range keeps
+// its bounds while it can, so a piece that was only looked at comes out the same.
+
+import ./cutter { Cutter, Entry, separator }
+import ./draft { Draft }
+import ./format
+import ./groups
+import ./piece { Id, ReadError }
+import ./pile { Pile }
+import ./pointer { InvalidPath }
+import ./ranges
+import ./rules { Refusal, Rules }
+import ./sketch { Item, Ref, Sketch, StretchRef }
+
+type Recutter { record: read Sketch }
+
+// Returns the root's id, and the pieces of all that's in view.
+pub fn cut<E>(edit record: Sketch, rules: Rules, fetch: fn(Id) -> Text? fails E) -> (Id, Pile)
+    fails E | ReadError | Refusal | InvalidPath {
+  if rules.inseparable.is_empty() and record.groups.is_empty() {
+    {
+      return cutter.cut_by(groups.find(:null, []), rules, cutter => {
+        var recutter = Recutter { record }
+        recutter.cut(edit cutter, sketch.root, "")
+      })
+    } catch Refusal.no_room_for_links(_) {}
+  }
+
+  // At a tight limit, cuts in other places may have room.
+  whole = record.value_of(sketch.root, fetch)
+  cutter.cut_record(whole, groups.find(whole, rules.inseparable), rules)
+}
+
+// allow(may-not-terminate): each call goes one level further into the record.
+fn Recutter.cut(edit self, edit cutter: Cutter, at: Ref, path: Str) -> Draft fails Refusal {
+  record = @record
+  match record.parts[at] {
+    :plain(value) => cutter.cut(value, path)
+    :long_text(node) => Draft { text: format.encode(node) }
+    :link(id, _) => Draft { text: format.link(id, []) }
+    :group_item(id, item) => Draft { text: format.item_link(id, item) }
+    :object(members) => {
+      values = members.map((name, value) => @cut(edit cutter, value, pointer.child(path, name)))
+      cutter.join_members(members.keys(), values, path)
+    }
+    :list(top) => ranges.fit(edit cutter, @entries(edit cutter, top, 0, path), path, list => list)
+    :wide_object(wide) => {
+      order = wide.order.map(names => format.encode(names))
+      entries = @entries(edit cutter, wide.top, 0, path)
+      ranges.fit(edit cutter, entries, path, members => format.wide_object(members, order))
+    }
+  }
+}
+
+// Returns what a stretch would have in its piece, or else the link to it if it's closed. It starts
+// at the index `first`.
+fn Recutter.entries(
+  edit self,
+  edit cutter: Cutter,
+  at: StretchRef,
+  first: Size,
+  path: Str,
+) -> List<Entry> fails Refusal {
+  record = @record
+  stretch = record.stretches[at]
+  match stretch.contents {
+    :closed(id, _) => {
+      link = Draft { text: format.range(id, stretch.count, stretch.from, []) }
+      [Entry { draft: link, count: stretch.count, depth: 1, from: stretch.from }]
+    }
+    :items(items) if stretch.from is some(from) => @members(edit cutter, items, from, path)
+    :items(items) => List.filled_by(items.size, index => {
+      item = @cut(edit cutter, items[index].value, pointer.child(path, "{first + index}"))
+      cutter.item_entry(item, path)
+    })
+    :opened(inner) => {
+      var entries = List<Entry>(), index = first
+      for next in inner {
+        inside = @entries(edit cutter, next, index, path)
+        is_range = record.stretches[next].contents is :opened(_)
+        entries.append(if is_range { ranges.share_out(edit cutter, inside, path) } else { inside })
+        index += record.stretches[next].count
+      }
+
+      entries
+    }
+  }
+}
+
+fn Recutter.members(
+  edit self,
+  edit cutter: Cutter,
+  items: [Item],
+  from: Str,
+  path: Str,
+) -> List<Entry> fails Refusal {
+  List.filled_by(items.size, index => {
+    name = items[index].name
+    value = @cut(edit cutter, items[index].value, pointer.child(path, name))
+    start = if index == 0 { from } else { separator(items[index - 1].name, name) }
+    cutter.member_entry(name, value, start, path)
+  })
+}
