@@ -347,15 +347,19 @@ proof fn sorts_between(previous: [u8], start: [u8], name: [u8]) {
 // Whether a value deserves a piece to itself. It has to fill a quarter of one, and be larger than
 // the link that would replace it.
 fn Cutter.is_large(self, value: Draft) -> Bool {
-  @fills_a_quarter(value.text)
+  @fills_one_in(4, value.text)
     and @is_smaller(draft.link(Piece(value.text).id, value).text, value.text)
 }
 
-// A measure may count a long key, or a whole block, for even the smallest body. A size then says
-// little, so it takes four copies to tell.
-fn Cutter.fills_a_quarter(self, body: Str) -> Bool {
-  quarter = @pile.rules.limit / 4
-  @size(body) > quarter and (@size("0") <= quarter / 2 or not @fits(format.list([body; 4])))
+// Whether a body fills more than one of so many shares of a piece. A measure may count a long key,
+// or a whole block, for even the smallest body. A size then says little, so it takes copies to
+// tell.
+pub fn Cutter.fills_one_in(self, shares: Int, body: Str) -> Bool {
+  require shares > 0
+
+  share = @pile.rules.limit / shares
+  @size(body) > share
+    and (@size("0") <= share / 2 or not @fits(format.list(List.filled(shares, body))))
 }
 
 // Bytes break a tie, or a measure in whole blocks would never see what a link saves.

@@ -48,6 +48,7 @@ pub fn apply<E>(edit record: Sketch, change: Edit, position: Size, fetch: fn(Id)
 
   is_insertion =
     change is :add(_, _) and (key is :index(_) or record.child(parent, last, fetch) is none)
+  if not is_insertion and key is :index(index) { record.forget_lone_item(parent, index, fetch) }
   target = if is_insertion {
     record.insert(parent, key, fetch)
   } else {

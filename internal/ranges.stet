@@ -6,17 +6,72 @@ import ./draft { Draft }
 import ./format { max_range_depth }
 import ./rules { Refusal }
 import ./runs { Sequence }
+import ./sketch { StretchRef }
 
-pub fn body_of(entries: [Entry]) -> Text { format.list(entries.map(entry => entry.draft.text[..])) }
+// Some neighboring entries of a list, and where they were stored.
+pub data Slice { entries: List<Entry>, place: Place }
+
+pub type Place =
+  | inline
+  // The only entry is the link to a range that hasn't been fetched.
+  | closed(StretchRef)
+  | opened(stored_size: Size)
+
+// Returns the entries of a piece that has these slices. A range that no longer fits, or has shrunk
+// to half a piece, pools its entries with the slices on each side. If any of those are closed, it
+// also says which to open before trying again.
+pub fn balance(edit cutter: Cutter, slices: [Slice], path: Str) -> (List<Entry>, List<StretchRef>)
+    fails Refusal {
+  is_unfit = slices.map(slice => slice.is_unfit(cutter))
+  var is_pooled = List<Bool>(), neighbors = List<StretchRef>()
+  for at, slice in slices {
+    is_near = is_unfit[max(at - 1, 0)..min(at + 2, slices.size)].has(true)
+    if is_near and slice.place is :closed(stretch) { neighbors.push(stretch) }
+    is_pooled.push(is_near)
+  }
+
+  var entries = List<Entry>()
+  for run in List.filled_by(slices.size, at => at).chunks_by(at => is_pooled[at]) {
+    if is_pooled[run[0]] {
+      pool = run.flat_map(at => slices[at].entries)
+
+      // This is how a list loses a level of ranges.
+      if run.size == slices.size and cutter.fits(body_of(pool)) { return (pool, neighbors) }
+      entries.append(share_out(edit cutter, pool, path))
+      continue
+    }
+
+    for at in run {
+      slice = slices[at]
+      entries.append(
+        if slice.place is :opened(_) {
+          as_range(edit cutter, slice.entries, path)
+        } else {
+          slice.entries
+        }
+      )
+    }
+  }
+
+  (entries, neighbors)
+}
+
+fn Slice.is_unfit(self, cutter: Cutter) -> Bool {
+  :opened(stored_size) = @place else return false
+  body = body_of(@entries)
+  not cutter.fits(body) or body.size < stored_size and not cutter.fills_one_in(2, body)
+}
+
+fn body_of(entries: [Entry]) -> Text { format.list(entries.map(entry => entry.draft.text[..])) }
 
 // Returns the link to a range with these entries, or the entries if they're better left in place.
-pub fn as_range(edit cutter: Cutter, entries: [Entry], path: Str) -> List<Entry> fails Refusal {
+fn as_range(edit cutter: Cutter, entries: [Entry], path: Str) -> List<Entry> fails Refusal {
   if entries.is_empty() { return [] }
   if cutter.move_range(entries, body_of(entries), path) is some(link) { [link] } else { entries }
 }
 
 // Shares entries out among as many ranges as they need, and returns what replaces them.
-pub fn share_out(edit cutter: Cutter, entries: [Entry], path: Str) -> List<Entry> fails Refusal {
+fn share_out(edit cutter: Cutter, entries: [Entry], path: Str) -> List<Entry> fails Refusal {
   if cutter.fits(body_of(entries)) { return as_range(edit cutter, entries, path) }
   divide(
     edit cutter,

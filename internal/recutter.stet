@@ -8,22 +8,39 @@ import ./groups
 import ./piece { Id, ReadError }
 import ./pile { Pile }
 import ./pointer { InvalidPath }
-import ./ranges
+import ./ranges { Place, Slice }
 import ./rules { Refusal, Rules }
 import ./sketch { Item, Ref, Sketch, StretchRef }
 
-type Recutter { record: read Sketch }
+type Recutter { record: read Sketch, needs: List<Need> = [] }
+
+// What has to be fetched before the cutting starts again.
+type Need =
+  | neighbor(StretchRef)
+  // This wide object has no ranges left.
+  | narrowing(Ref)
 
 // Returns the root's id, and the pieces of all that's in view.
 pub fn cut<E>(edit record: Sketch, rules: Rules, fetch: fn(Id) -> Text? fails E) -> (Id, Pile)
     fails E | ReadError | Refusal | InvalidPath {
-  if rules.inseparable.is_empty() and record.groups.is_empty() {
-    {
-      return cutter.cut_by(groups.find(:null, []), rules, cutter => {
-        var recutter = Recutter { record }
-        recutter.cut(edit cutter, sketch.root, "")
-      })
-    } catch Refusal.no_room_for_links(_) {}
+  while rules.inseparable.is_empty() and record.groups.is_empty() {
+    var needs = List<Need>()
+    version = cutter.cut_by(groups.find(:null, []), rules, cutter => {
+      var recutter = Recutter { record }
+      root = recutter.cut(edit cutter, sketch.root, "")
+      needs = recutter.needs
+      root
+    }) catch :no_room_for_links(_) {
+      break
+    }
+
+    if needs.is_empty() { return version }
+    for need in needs {
+      match need {
+        :neighbor(at) => record.open(:stretch(at), fetch)
+        :narrowing(at) => record.narrow(at, fetch)
+      }
+    }
   }
 
   // At a tight limit, cuts in other places may have room.
@@ -47,6 +64,7 @@ fn Recutter.cut(edit self, edit cutter: Cutter, at: Ref, path: Str) -> Draft fai
     :wide_object(wide) => {
       order = wide.order.map(names => format.encode(names))
       entries = @entries(edit cutter, wide.top, 0, path)
+      if not entries.any(entry => entry.is_range()) { @needs.push(:narrowing(at)) }
       ranges.fit(edit cutter, entries, path, members => format.wide_object(members, order))
     }
   }
@@ -73,15 +91,22 @@ fn Recutter.entries(
       item = @cut(edit cutter, items[index].value, pointer.child(path, "{first + index}"))
       cutter.item_entry(item, path)
     })
-    :opened(inner) => {
-      var entries = List<Entry>(), index = first
+    :opened(inner, _) => {
+      var slices = List<Slice>(), index = first
       for next in inner {
-        inside = @entries(edit cutter, next, index, path)
-        is_range = record.stretches[next].contents is :opened(_)
-        entries.append(if is_range { ranges.share_out(edit cutter, inside, path) } else { inside })
+        entries = @entries(edit cutter, next, index, path)
         index += record.stretches[next].count
+        place: Place = match record.stretches[next].contents {
+          :items(_) => :inline
+          :closed(_, _) => :closed(next)
+          :opened(_, stored_size) => :opened(stored_size)
+        }
+
+        if place != :inline or not entries.is_empty() { slices.push(Slice { entries, place }) }
       }
 
+      (entries, neighbors) = ranges.balance(edit cutter, slices, path)
+      for neighbor in neighbors { @needs.push(:neighbor(neighbor)) }
       entries
     }
   }

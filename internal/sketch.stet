@@ -34,8 +34,9 @@ pub data Stretch { count: Size, from: Text?, contents: Contents }
 pub type Contents =
   | items(List<Item>)
   | closed(Id, List<Span>)
-  // A whole list, or a range that has been fetched. It has at least one stretch.
-  | opened(List<StretchRef>)
+  // A whole list, or a range that has been fetched from a body of this size. It has at least one
+  // stretch.
+  | opened(inner: List<StretchRef>, stored_size: Size)
 
 // In a list, the name is empty.
 pub data Item { name: Text, value: Ref }
@@ -107,7 +108,8 @@ pub fn Sketch.open<E>(edit self, hidden: Hidden, fetch: fn(Id) -> Text? fails E)
       :closed(id, spans) = contents else return
       var source = @source(id, spans)
       entries = @reader.open_range(Range { id, count, from, slots: [] }, fetch)
-      @stretches[at].contents = :opened(@load_entries(entries, from, edit source))
+      @stretches[at].contents =
+        :opened(@load_entries(entries, from, edit source), format.encode(:list(entries)).size)
       source.finish()
     }
   }
@@ -237,7 +239,7 @@ fn Sketch.add_items(edit self, items: [Item], from: Text?) -> List<StretchRef> {
 
 fn Sketch.add_top(edit self, take inner: List<StretchRef>) -> StretchRef fails ReadError {
   count = Size.of(inner.sum(at => i128(@stretches[at].count))) else fail :malformed
-  @add_stretch(Stretch { count, from: none, contents: :opened(inner) })
+  @add_stretch(Stretch { count, from: none, contents: :opened(inner, 0) })
 }
 
 // Gives each item or member of a plain value a part of its own.
@@ -247,7 +249,7 @@ fn Sketch.take_apart(edit self, at: Ref) {
     :plain(:list(values)) => {
       var items = List<Item>()
       for value in take values { items.push(Item { name: "", value: @add(:plain(value)) }) }
-      contents = Contents.opened(@add_items(items, none))
+      contents = Contents.opened(@add_items(items, none), 0)
       @parts[at] = :list(@add_stretch(Stretch { count: items.size, from: none, contents }))
     }
     :plain(:object(fields)) => {
@@ -268,7 +270,7 @@ data Spot { around: List<StretchRef>, stretch: StretchRef, index: Size, before: 
 // Goes as far as it can without fetching. An index past the end belongs at the end.
 fn Sketch.spot(self, top: StretchRef, key: Key) -> Spot {
   var spot = Spot { around: [], stretch: top, index: 0, before: 0 }
-  while @stretches[spot.stretch].contents is :opened(inner) {
+  while @stretches[spot.stretch].contents is :opened(inner, _) {
     spot.around.push(spot.stretch)
     spot.stretch = inner[0]
     for next in inner[1..] {
@@ -352,7 +354,7 @@ fn Sketch.gather(self, top: StretchRef, edit children: Children) {
   while waiting.pop() is some(at) {
     stretch = @stretches[at]
     match stretch.contents {
-      :opened(inner) => {
+      :opened(inner, _) => {
         waiting.append(inner.reversed())
         continue
       }
@@ -433,6 +435,25 @@ fn Sketch.open_spot<E>(edit self, top: StretchRef, key: Key, fetch: fn(Id) -> Te
   }
 }
 
+// Stands in for an item that's about to be replaced or removed, if it has a range to itself. Such
+// an item may be large, so this saves fetching it.
+// allow(may-not-terminate): each pass opens a piece, and an id fixes all that's behind it.
+pub fn Sketch.forget_lone_item<E>(edit self, list: Ref, index: Size, fetch: fn(Id) -> Text? fails E)
+    fails E | ReadError {
+  :list(top) = copy @parts[list] else panic("only a list has items")
+  loop {
+    at = @spot(top, :index(index)).stretch
+    if @stretches[at].contents is :items(_) { return }
+    if @stretches[at].count == 1 {
+      inner = @add_items([Item { name: "", value: @add(:plain(:null)) }], none)
+      @stretches[at].contents = :opened(inner, json.max_size)
+      return
+    }
+
+    @open(:stretch(at), fetch)
+  }
+}
+
 // Makes room for an item at this index, or for a member with this new name, and returns its place.
 pub fn Sketch.insert<E>(edit self, parent: Ref, key: Key, fetch: fn(Id) -> Text? fails E) -> Ref
     fails E | ReadError {
@@ -472,7 +493,7 @@ fn Sketch.change_items(edit self, spot: Spot, change: fn(edit List<Item>)) fails
   stretch.count = items.size
   if items.size > 2 * most_items {
     chunks = @add_items(copy items, copy stretch.from)
-    :opened(inner) =
+    :opened(inner, _) =
       edit @stretches[spot.around[spot.around.size - 1]].contents else panic("it was found there")
     at = inner.find(spot.stretch) else panic("it was found there")
     inner = inner[..at] + chunks + inner[at + 1..]

@@ -59,3 +59,22 @@ test "a missing or damaged piece stops just the edits that need it" {
   expect store.apply([adding("/big", "9".repeat(8001))]) fails Refusal.too_large("/big")
   expect store.apply([replacing("/status", `"paid"`)]) succeeds
 }
+
+test "a large value isn't fetched to be replaced or removed" {
+  photos = List.filled_by(9, at => filler("{at}", 900))
+  var store = Store(
+    parse(
+      `{"a":` + filler("a", 990) + `,"b":` + filler("b", 5000) + `,"c":[` + photos.join(",") + "]}"
+    ),
+    Rules { limit: 1000 },
+  )
+
+  path = each("/a", "/b", "/c/4")
+  others = Set.of(store.pieces_for("/c/3"))
+  for id in store.pieces_for(path) {
+    if not others.has(id) { _ = store.bodies.swap_remove(id) }
+  }
+
+  _ = store.apply([each(replacing(path, "1"), :remove(path))])
+  expect store.is_right()
+}

@@ -1,0 +1,99 @@
+// After many edits, a version's pieces are about as full as a fresh split's, and its paths as
+// short.
+
+import json { Tree }
+import random
+import splitter { Edit, Rules }
+import ../helpers { filler, parse }
+import ./costs { line, lines }
+import ./stores { Store }
+
+// At most twice the pieces, and a path that's at most half as long again.
+pub fn expect_little_wear(store: Store, paths: [Text]) {
+  fresh = splitter.split(store.record, store.rules)
+  expect store.is_right()
+  expect store.pieces_for().size <= 2 * fresh.pieces.size + 1
+
+  longest = paths.map(path => fresh.pieces_for(path).size).max() else 1
+  for path in paths {
+    expect store.pieces_for(path).size <= longest + longest / 2 + 1
+  }
+}
+
+fn line_paths(count: Size) -> List<Text> { List.filled_by(count, at => "/lines/{at}") }
+
+test "3,000 appends, and then 2,700 removals, leave few pieces" {
+  set_time_limit(120s)
+  var store = Store(parse(`{"lines":[]}`), Rules { limit: 4000 })
+  for number in 0..3000 {
+    expect store.apply([:add("/lines/-", line(number))]).is_within(6, 7)
+  }
+
+  expect store.read("/lines") == lines(3000) and store.pieces_for().size <= 130
+  expect line_paths(3000).all(path => store.pieces_for(path).size <= 4)
+
+  for number in 0..3000 {
+    if number % 10 == 0 { continue }
+    expect store.apply([:remove("/lines/{number / 10 + 1}")]).is_within(6, 7)
+  }
+
+  expect store.read("/lines") == Tree.list(List.filled_by(300, at => line(at * 10)))
+  expect store.pieces_for().size <= 20
+}
+
+type Pattern = front | back | middle | anywhere
+
+fn position(pattern: Pattern, places: Size, edit rng: random.Rng) -> Int {
+  match pattern {
+    :front => 0
+    :back => places - 1
+    :middle => places / 2
+    :anywhere => rng.below(places)
+  }
+}
+
+// At a limit of 200, a piece has room for only two links.
+test "wherever a list grows and shrinks, it wears little" {
+  set_time_limit(120s)
+  (growth, loss) = (each(Pattern.all), each(Pattern.all))
+  var store = Store(parse(`{"lines":[]}`), Rules { limit: each(200, 400, 1000) })
+  var rng = random.new(1)
+  for count in 0..400 {
+    _ = store.apply([:add("/lines/{position(growth, count + 1, edit rng)}", line(count))])
+  }
+
+  expect_little_wear(store, line_paths(400))
+  for count in reverse 31..=400 {
+    _ = store.apply([:remove("/lines/{position(loss, count, edit rng)}")])
+  }
+
+  expect_little_wear(store, line_paths(30))
+  for _ in 0..29 { _ = store.apply([:remove("/lines/0")]) }
+  expect store.pieces_for().size == 1
+}
+
+test "small items beside ones that fill a piece end up sharing pieces" {
+  large = List.filled_by(20, at => parse(filler("{at % 10}", 990)))
+  var store = Store(json.from_members([("lines", :list(large))]), Rules { limit: 1000 })
+  for number in 0..200 {
+    _ = store.apply([:add("/lines/{10 + number}", line(number))])
+  }
+
+  expect_little_wear(store, line_paths(220))
+
+  for at in 0..10 { _ = store.apply([:add("/lines/{2 * at}", line(at))]) }
+  for at in 0..10 { _ = store.apply([:remove("/lines/{at + 1}")]) }
+  for at in 0..10 { _ = store.apply([:replace("/lines/{210 + at}", line(at))]) }
+  expect_little_wear(store, line_paths(220))
+}
+
+fn chained(body: Str) -> Int {
+  if not body.starts_with("[0,") { return 0 }
+  if body == "[0,1]" or body.starts_with(`[0,{`) { 1 } else { 2 }
+}
+
+test "an edit doesn't nest ranges deeper than a reader follows them" {
+  set_time_limit(120s)
+  var store = Store(parse("[" + "0,".repeat(999) + "1]"), Rules { limit: 1, measure: chained })
+  expect store.apply([:add("/0", json.from_int(0))]) fails splitter.Refusal.no_room_for_links("")
+}
