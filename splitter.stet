@@ -7,6 +7,7 @@ import ./internal/cutter
 import ./internal/edits
 import ./internal/groups
 import ./internal/layout
+import ./internal/order
 import ./internal/piece
 import ./internal/pointer
 import ./internal/reach
@@ -164,6 +165,7 @@ pub fn apply<E>(
   for position, change in changes { edits.apply(edit record, change, position, fetch) }
   if not record.nests_within(sketch.root, max_depth) { fail Refusal.too_deep }
 
+  order.update(edit record, fetch)
   (new_root, pile) = recutter.cut(edit record, rules, fetch)
   known = Set.of(record.reader.ids() + stored)
   Edited { root: new_root, write: pile.pieces.values().filter(piece => not known.has(piece.id)) }

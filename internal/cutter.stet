@@ -315,6 +315,10 @@ fn Cutter.cut_order(edit self, names: [Text], sorted: [Int], path: Str) -> Draft
     from = last + 1
   }
 
+  @pack_order(entries, path)
+}
+
+pub fn Cutter.pack_order(edit self, take entries: List<Entry>, path: Str) -> Draft fails Refusal {
   order = @pack(entries, path, list => list)
   if @is_large(order) { @move_out(order, path) } else { order }
 }

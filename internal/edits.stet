@@ -57,7 +57,7 @@ pub fn apply<E>(edit record: Sketch, change: Edit, position: Size, fetch: fn(Id)
 
   match change.value() {
     some(value) => record.set(target, value)
-    none => record.remove(parent, key, fetch)
+    none => record.remove(parent, key)
   }
 }
 

@@ -60,23 +60,32 @@ fn Recutter.cut(edit self, edit cutter: Cutter, at: Ref, path: Str) -> Draft fai
       values = members.map((name, value) => @cut(edit cutter, value, pointer.child(path, name)))
       cutter.join_members(members.keys(), values, path)
     }
-    :list(top) => ranges.fit(edit cutter, @entries(edit cutter, top, 0, path), path, list => list)
+    :list(top) =>
+      ranges.fit(edit cutter, @entries(edit cutter, top, 0, Set(), path), path, list => list)
     :wide_object(wide) => {
-      order = wide.order.map(names => format.encode(names))
-      entries = @entries(edit cutter, wide.top, 0, path)
+      entries = @entries(edit cutter, wide.top, 0, wide.removed, path)
       if not entries.any(entry => entry.is_range()) { @needs.push(:narrowing(at)) }
+      order: Text? = match wide.order {
+        some(:list(names)) if wide.has_new_order => {
+          listed = names.map(name => Entry { draft: Draft { text: format.encode(name) } })
+          cutter.pack_order(listed, path).text
+        }
+        else => wide.order.map(names => format.encode(names))
+      }
+
       ranges.fit(edit cutter, entries, path, members => format.wide_object(members, order))
     }
   }
 }
 
 // Returns what a stretch would have in its piece, or else the link to it if it's closed. It starts
-// at the index `first`.
+// at the index `first`, and `removed` has the names that its object has lost.
 fn Recutter.entries(
   edit self,
   edit cutter: Cutter,
   at: StretchRef,
   first: Size,
+  removed: Set<Text>,
   path: Str,
 ) -> List<Entry> fails Refusal {
   record = @record
@@ -86,7 +95,7 @@ fn Recutter.entries(
       link = Draft { text: format.range(id, stretch.count, stretch.from, []) }
       [Entry { draft: link, count: stretch.count, depth: 1, from: stretch.from }]
     }
-    :items(items) if stretch.from is some(from) => @members(edit cutter, items, from, path)
+    :items(items) if stretch.from is some(from) => @members(edit cutter, items, from, removed, path)
     :items(items) => List.filled_by(items.size, index => {
       item = @cut(edit cutter, items[index].value, pointer.child(path, "{first + index}"))
       cutter.item_entry(item, path)
@@ -94,7 +103,7 @@ fn Recutter.entries(
     :opened(inner, _) => {
       var slices = List<Slice>(), index = first
       for next in inner {
-        entries = @entries(edit cutter, next, index, path)
+        entries = @entries(edit cutter, next, index, removed, path)
         index += record.stretches[next].count
         place: Place = match record.stretches[next].contents {
           :items(_) => :inline
@@ -117,12 +126,19 @@ fn Recutter.members(
   edit cutter: Cutter,
   items: [Item],
   from: Str,
+  removed: Set<Text>,
   path: Str,
 ) -> List<Entry> fails Refusal {
   List.filled_by(items.size, index => {
     name = items[index].name
     value = @cut(edit cutter, items[index].value, pointer.child(path, name))
-    start = if index == 0 { from } else { separator(items[index - 1].name, name) }
+    var start: Text = if index == 0 { from } else { separator(items[index - 1].name, name) }
+
+    // A link must keep nothing of a name that's gone.
+    while start != name and (removed.has(start) or not name.starts_with(start)) {
+      start = separator(start, name)
+    }
+
     cutter.member_entry(name, value, start, path)
   })
 }

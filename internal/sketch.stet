@@ -8,7 +8,8 @@ import ./pointer
 import ./reader { Reader }
 import ./rules
 
-// A position in `Sketch.parts`. It stays with its value, whatever moves around that.
+// A position in `Sketch.parts`. It stays with its value, whatever moves around that. A later member
+// of an object has a higher one.
 pub type Ref = Size
 
 pub type Part =
@@ -22,7 +23,16 @@ pub type Part =
   | link(Id, List<Span>)
   | group_item(Id, Size)
 
-pub data Wide { top: StretchRef, order: Node? }
+// `order` lists the names as they were before any were added or removed. A name that was removed
+// and then added again is in both sets.
+pub data Wide {
+  top: StretchRef,
+  order: Node?,
+  added: Map<Text, Ref> = Map(),
+  removed: Set<Text> = Set(),
+  // Whether `order` has been brought up to date, and so has to be cut again.
+  has_new_order: Bool = false,
+}
 
 // A position in `Sketch.stretches`.
 pub type StretchRef = Size
@@ -57,6 +67,8 @@ pub type Sketch {
   pub readonly parts: List<Part>,
   pub readonly stretches: List<Stretch> = [],
   pub readonly groups: List<SlotGroup> = [],
+  // The objects whose order is out of date, since names have come or gone.
+  pub readonly renamed: Set<Ref> = Set(),
 }
 
 pub const root: Ref = 0
@@ -457,32 +469,87 @@ pub fn Sketch.forget_lone_item<E>(edit self, list: Ref, index: Size, fetch: fn(I
 // Makes room for an item at this index, or for a member with this new name, and returns its place.
 pub fn Sketch.insert<E>(edit self, parent: Ref, key: Key, fetch: fn(Id) -> Text? fails E) -> Ref
     fails E | ReadError {
-  @narrow(parent, fetch)
-  value = @add(:plain(:null))
-  match (edit @parts[parent], key) {
-    (:object(members), :name(name)) => members[name] = value
-    (:list(top), :index(_)) => {
-      spot = @open_spot(copy top, key, fetch)
-      @change_items(spot, items => items.insert(spot.index, Item { name: "", value }))
-    }
-    else => panic("the key suits the parent")
+  item = Item { name: if key is :name(name) { name } else { "" }, value: @add(:plain(:null)) }
+  if @top_of(parent) is some(top) {
+    spot = @open_spot(top, key, fetch)
+    @change_items(spot, items => items.insert(spot.index, item))
   }
 
-  value
+  if edit @parts[parent] is :object(members) { members[item.name] = item.value }
+  if edit @parts[parent] is :wide_object(wide) {
+    wide.added[item.name] = item.value
+    @renamed.add(parent)
+  }
+
+  item.value
 }
 
 // Takes out an item or a member that has been found.
-pub fn Sketch.remove<E>(edit self, parent: Ref, key: Key, fetch: fn(Id) -> Text? fails E)
-    fails E | ReadError {
-  @narrow(parent, fetch)
-  match (edit @parts[parent], key) {
-    (:object(members), :name(name)) => members.retain((other, _) => other != name)
-    (:list(top), :index(_)) => {
-      spot = @spot(top, key)
-      @change_items(spot, items => _ = items.remove(spot.index))
-    }
-    else => panic("the key suits the parent")
+pub fn Sketch.remove(edit self, parent: Ref, key: Key) fails ReadError {
+  if @top_of(parent) is some(top) {
+    spot = @spot(top, key)
+    @change_items(spot, items => _ = items.remove(spot.index))
   }
+
+  :name(name) = key else return
+  @renamed.add(parent)
+  if edit @parts[parent] is :object(members) { _ = members.swap_remove(name) }
+  if edit @parts[parent] is :wide_object(wide) and wide.added.swap_remove(name) is none {
+    wide.removed.add(name)
+  }
+}
+
+fn Sketch.top_of(self, at: Ref) -> StretchRef? {
+  match @parts[at] {
+    :list(top) => top
+    :wide_object(wide) => wide.top
+    else => none
+  }
+}
+
+// Puts an ordinary object's members back in order.
+pub fn Sketch.sort_members(edit self, at: Ref) {
+  :object(members) = edit @parts[at] else return
+  members = Map.of(
+    members.entry_list().sorted_by(member => member.value),
+    member => (member.key, member.value),
+  )
+}
+
+pub fn Sketch.set_order(edit self, at: Ref, take order: Node?) {
+  :wide_object(wide) = edit @parts[at] else panic("only a wide object has a list of names")
+  wide.order = order
+  wide.has_new_order = true
+}
+
+// Returns the value of a node that has no slots.
+pub fn Sketch.read<E>(edit self, node: Node, fetch: fn(Id) -> Text? fails E) -> Tree
+    fails E | ReadError {
+  @reader.value_of(node, fetch)
+}
+
+// How many of a wide object's names sort before this one.
+pub fn Sketch.rank_of<E>(
+  edit self,
+  top: StretchRef,
+  name: Str,
+  fetch: fn(Id) -> Text? fails E,
+) -> Int fails E | ReadError {
+  spot = @open_spot(top, :name(name), fetch)
+  spot.before + spot.index
+}
+
+// The name that has this rank, if a wide object has that many.
+pub fn Sketch.name_at<E>(
+  edit self,
+  top: StretchRef,
+  rank: Int,
+  fetch: fn(Id) -> Text? fails E,
+) -> Text? fails E | ReadError {
+  if not (0 <= rank < @stretches[top].count) { return none }
+  spot = @open_spot(top, :index(rank), fetch)
+  :items(items) = @stretches[spot.stretch].contents else panic("the spot is open")
+  items[spot.index].name
 }
 
 fn Sketch.change_items(edit self, spot: Spot, change: fn(edit List<Item>)) fails ReadError {
