@@ -15,6 +15,7 @@ import ./internal/reader { Reader }
 import ./internal/recutter
 import ./internal/rules { max_depth, nests_within }
 import ./internal/sketch { Sketch }
+import ./internal/ties { Ties }
 
 pub type Edit = edits.Edit
 pub type Id = piece.Id
@@ -161,12 +162,12 @@ pub fn apply<E>(
   stored: [Id] = [],
 ) -> Edited fails E | ReadError | InvalidEdit | Refusal | InvalidPath {
   if changes.is_empty() { return Edited { root, write: [] } }
-  var record = Sketch(root)
-  for position, change in changes { edits.apply(edit record, change, position, fetch) }
+  var record = Sketch(root), tied = Ties(rules.inseparable)
+  for position, change in changes { edits.apply(edit record, edit tied, change, position, fetch) }
   if not record.nests_within(sketch.root, max_depth) { fail Refusal.too_deep }
 
   order.update(edit record, fetch)
-  (new_root, pile) = recutter.cut(edit record, rules, fetch)
+  (new_root, pile) = recutter.cut(edit record, tied, rules, fetch)
   known = Set.of(record.reader.ids() + stored)
   Edited { root: new_root, write: pile.pieces.values().filter(piece => not known.has(piece.id)) }
 }

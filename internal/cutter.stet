@@ -105,7 +105,11 @@ fn Cutter.store_group(edit self, group: Group, take body: Text) -> Id fails Refu
 
 // Moves parts of a value out until the rest would fit in a piece of its own, and returns the rest.
 pub fn Cutter.cut(edit self, value: Tree, path: Str) -> Draft fails Refusal {
-  rest = @cut_to_fit(value, path)
+  @finish(@cut_to_fit(value, path), path)
+}
+
+// Completes a value whose contents have been cut.
+pub fn Cutter.finish(edit self, take rest: Draft, path: Str) -> Draft fails Refusal {
   if @slotted.has(path) { @fill_slots(rest, path) } else { rest }
 }
 

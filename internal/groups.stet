@@ -29,29 +29,49 @@ pub type Groups {
   holders: Set<Text> = Set(),
 }
 
-data Match { path: Text, value: read Tree }
+pub data Match { path: Text, value: read Tree }
 
 // What a hint ties together in one place.
-data Instance { origin: Origin, tied: List<Match> }
+pub data Instance { origin: Origin, tied: List<Match> }
+
+// A hint applies once to each value that matches the `common` steps, which all of its patterns
+// start with. `rests` has what's left of each pattern.
+pub data Hint { position: Size, common: List<Text>, rests: List<List<Text>> }
+
+pub fn parse(hints: [List<Text>]) -> List<Hint> fails InvalidPath {
+  List.filled_by(hints.size, position => {
+    patterns = hints[position].map(pattern => pointer.parse(pattern))
+    [first, ..] = patterns else return Hint { position, common: [], rests: [] }
+    var size = 0
+    while size < first.size and patterns.all(steps => steps.get(size) == first[size]) { size += 1 }
+    Hint { position, common: first[..size], rests: patterns.map(steps => copy steps[size..]) }
+  })
+}
+
+pub fn Hint.origin(self, take base: Text) -> Origin {
+  Origin { base, hint: @position, has_wildcard: @rests.any(steps => steps.has("*")) }
+}
+
+pub fn find(record: Tree, hints: [List<Text>]) -> Groups fails InvalidPath {
+  join(parse(hints).flat_map(hint => instances(record, hint)))
+}
 
 // Hints that share a value, or of which one names a value inside the other's, make one group.
-pub fn find(record: Tree, hints: [List<Text>]) -> Groups fails InvalidPath {
+pub fn join(take all: List<Instance>) -> Groups {
   var found = List<Match>(), numbers = Map<Text, Size>(), ties = UnionFind()
   var origins = List<(Size, Origin)>()
-  for at, hint in hints {
-    for instance in take instances(record, hint, at) {
-      Instance { origin, tied } = take instance
-      for one in tied {
-        if not numbers.has(one.path) {
-          numbers[one.path] = found.size
-          found.push(one)
-        }
-
-        _ = ties.union(numbers[tied[0].path], numbers[one.path])
+  for instance in take all {
+    Instance { origin, tied } = take instance
+    for one in tied {
+      if not numbers.has(one.path) {
+        numbers[one.path] = found.size
+        found.push(one)
       }
 
-      if tied is [first, ..] { origins.push((numbers[first.path], origin)) }
+      _ = ties.union(numbers[tied[0].path], numbers[one.path])
     }
+
+    if tied is [first, ..] { origins.push((numbers[first.path], origin)) }
   }
 
   var outermost = List<Size>()
@@ -92,25 +112,16 @@ fn Groups.add(edit self, group: Size, member: Match) {
   @all[group].values.push(text)
 }
 
-// A hint applies once to each value that matches the steps which all of its patterns start with.
-fn instances(record: Tree, hint: [Text], position: Size) -> List<Instance> fails InvalidPath {
+fn instances(record: Tree, hint: Hint) -> List<Instance> {
   from record
 
-  patterns = hint.map(pattern => pointer.parse(pattern))
-  [first, ..] = patterns else return []
-  var common = 0
-  while common < first.size and patterns.all(steps => steps.get(common) == first[common]) {
-    common += 1
-  }
-
-  has_wildcard = patterns.any(steps => steps[common..].has("*"))
-  matches("", record, first[..common]).map(base => Instance {
-    origin: Origin { base: base.path, hint: position, has_wildcard },
-    tied: patterns.flat_map(steps => matches(base.path, base.value, steps[common..])),
+  matches("", record, hint.common).map(base => Instance {
+    origin: hint.origin(base.path),
+    tied: hint.rests.flat_map(steps => matches(base.path, base.value, steps)),
   })
 }
 
-fn matches(path: Str, value: Tree, steps: [Text]) -> List<Match> {
+pub fn matches(path: Str, value: Tree, steps: [Text]) -> List<Match> {
   from value
 
   var found: List<Match> = [Match { path, value }]

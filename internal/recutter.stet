@@ -11,8 +11,9 @@ import ./pointer { InvalidPath }
 import ./ranges { Place, Slice }
 import ./rules { Refusal, Rules }
 import ./sketch { Item, Ref, Sketch, StretchRef }
+import ./ties { Plan, Ties }
 
-type Recutter { record: read Sketch, needs: List<Need> = [] }
+type Recutter { record: read Sketch, plan: read Plan, needs: List<Need> = [] }
 
 // What has to be fetched before the cutting starts again.
 type Need =
@@ -21,12 +22,17 @@ type Need =
   | narrowing(Ref)
 
 // Returns the root's id, and the pieces of all that's in view.
-pub fn cut<E>(edit record: Sketch, rules: Rules, fetch: fn(Id) -> Text? fails E) -> (Id, Pile)
-    fails E | ReadError | Refusal | InvalidPath {
-  while rules.inseparable.is_empty() and record.groups.is_empty() {
+pub fn cut<E>(
+  edit record: Sketch,
+  ties: Ties,
+  rules: Rules,
+  fetch: fn(Id) -> Text? fails E,
+) -> (Id, Pile) fails E | ReadError | Refusal | InvalidPath {
+  while record.groups.is_empty() {
+    plan = ties.plan(edit record, fetch)
     var needs = List<Need>()
-    version = cutter.cut_by(groups.find(:null, []), rules, cutter => {
-      var recutter = Recutter { record }
+    version = cutter.cut_by(plan.groups, rules, cutter => {
+      var recutter = Recutter { record, plan }
       root = recutter.cut(edit cutter, sketch.root, "")
       needs = recutter.needs
       root
@@ -50,12 +56,17 @@ pub fn cut<E>(edit record: Sketch, rules: Rules, fetch: fn(Id) -> Text? fails E)
 
 // allow(may-not-terminate): each call goes one level further into the record.
 fn Recutter.cut(edit self, edit cutter: Cutter, at: Ref, path: Str) -> Draft fails Refusal {
-  record = @record
-  match record.parts[at] {
-    :plain(value) => cutter.cut(value, path)
+  (record, plan) = (@record, @plan)
+  if record.stand_ins.get(at) is some(stand_in) {
+    return Draft { text: format.item_link(stand_in.piece, stand_in.position) }
+  }
+
+  if plan.values.get(at) is some(tied) { return cutter.cut(tied, path) }
+  rest = match record.parts[at] {
+    :plain(value) => return cutter.cut(value, path)
     :long_text(node) => Draft { text: format.encode(node) }
     :link(id, _) => Draft { text: format.link(id, []) }
-    :group_item(id, item) => Draft { text: format.item_link(id, item) }
+    :group_item(_, _) | :vacant => panic("it has a stand-in, and no edit is under way")
     :object(members) => {
       values = members.map((name, value) => @cut(edit cutter, value, pointer.child(path, name)))
       cutter.join_members(members.keys(), values, path)
@@ -76,6 +87,8 @@ fn Recutter.cut(edit self, edit cutter: Cutter, at: Ref, path: Str) -> Draft fai
       ranges.fit(edit cutter, entries, path, members => format.wide_object(members, order))
     }
   }
+
+  cutter.finish(rest, path)
 }
 
 // Returns what a stretch would have in its piece, or else the link to it if it's closed. It starts

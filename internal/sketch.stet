@@ -22,6 +22,8 @@ pub type Part =
   | long_text(Node)
   | link(Id, List<Span>)
   | group_item(Id, Size)
+  // An edit is under way here.
+  | vacant
 
 // `order` lists the names as they were before any were added or removed. A name that was removed
 // and then added again is in both sets.
@@ -54,6 +56,9 @@ pub data Item { name: Text, value: Ref }
 // A stored group that has slots.
 pub data SlotGroup { piece: Id, label: Label }
 
+// A link to this item of a group's piece was stored in a value's place.
+pub data StandIn { piece: Id, position: Size }
+
 // Says that the slots behind a link stand for these values of one of `Sketch.groups`. Unlike a
 // count, it stays true when slots come and go in front of it.
 pub data Span { group: Size, from: Size, count: Size }
@@ -67,6 +72,8 @@ pub type Sketch {
   pub readonly parts: List<Part>,
   pub readonly stretches: List<Stretch> = [],
   pub readonly groups: List<SlotGroup> = [],
+  // A value keeps its stand-in until it's released, even once it has been fetched.
+  pub readonly stand_ins: Map<Ref, StandIn> = Map(),
   // The objects whose order is out of date, since names have come or gone.
   pub readonly renamed: Set<Ref> = Set(),
 }
@@ -147,7 +154,10 @@ fn Sketch.load(edit self, at: Ref, node: Node, edit source: Source) fails ReadEr
     }
     :long_text(_) => @parts[at] = :long_text(node)
     :link(id, slots) => @parts[at] = :link(id, source.spans(slots))
-    :item_link(id, item) => @parts[at] = :group_item(id, item)
+    :item_link(piece, position) => {
+      @parts[at] = :group_item(piece, position)
+      @stand_ins[at] = StandIn { piece, position }
+    }
     :slot(label) => {
       span = source.next(label, 1)
       @parts[at] = :group_item(@groups[span.group].piece, span.from)
@@ -255,7 +265,7 @@ fn Sketch.add_top(edit self, take inner: List<StretchRef>) -> StretchRef fails R
 }
 
 // Gives each item or member of a plain value a part of its own.
-fn Sketch.take_apart(edit self, at: Ref) {
+pub fn Sketch.take_apart(edit self, at: Ref) {
   if @parts[at] is not :plain(:list(_) | :object(_)) { return }
   match take replace(edit @parts[at], :plain(:null)) {
     :plain(:list(values)) => {
@@ -312,7 +322,7 @@ fn Sketch.spot(self, top: StretchRef, key: Key) -> Spot {
 pub fn Sketch.look(edit self, at: Ref, step: Str) -> Lookup {
   @take_apart(at)
   match @parts[at] {
-    :plain(_) | :long_text(_) => :absent
+    :plain(_) | :long_text(_) | :vacant => :absent
     :link(_, _) | :group_item(_, _) => :hidden(:value(at))
     :object(members) => :found(members.get(step) else return :absent)
     :list(top) => if pointer.index(step) is some(index) and index < @stretches[top].count {
@@ -351,7 +361,7 @@ pub data Children { shown: List<Item> = [], hidden: List<Hidden> = [] }
 pub fn Sketch.children(self, at: Ref) -> Children {
   var children = Children {}
   match @parts[at] {
-    :plain(_) | :long_text(_) => {}
+    :plain(_) | :long_text(_) | :vacant => {}
     :link(_, _) | :group_item(_, _) => children.hidden.push(:value(at))
     :object(members) => children.shown = members.map((name, value) => Item { name, value })
     :list(top) => @gather(top, edit children)
@@ -418,6 +428,7 @@ pub fn Sketch.value_of<E>(edit self, at: Ref, fetch: fn(Id) -> Text? fails E) ->
     :object(members) =>
       json.from_members(members.map((name, value) => (name[..], @value_of(value, fetch))))
     :wide_object(_) | :link(_, _) | :group_item(_, _) => panic("it was opened and narrowed")
+    :vacant => panic("no edit is under way")
   }
 }
 
@@ -435,6 +446,19 @@ pub fn Sketch.length(self, at: Ref) -> Size? {
 }
 
 pub fn Sketch.set(edit self, at: Ref, take value: Tree) { @parts[at] = :plain(value) }
+
+// Takes a value out of the record, and returns where it is now. Its place is left vacant.
+pub fn Sketch.detach(edit self, at: Ref) -> Ref {
+  detached = @add(replace(edit @parts[at], :vacant))
+  if @stand_ins.swap_remove(at) is some(stand_in) { @stand_ins[detached] = stand_in }
+  detached
+}
+
+// Brings a value back from its group's piece to its own place.
+pub fn Sketch.release<E>(edit self, at: Ref, fetch: fn(Id) -> Text? fails E) fails E | ReadError {
+  @open(:value(at), fetch)
+  _ = @stand_ins.swap_remove(at)
+}
 
 // Returns the spot for a key, once it has items.
 // allow(may-not-terminate): each pass opens a piece, and an id fixes all that's behind it.
@@ -469,7 +493,7 @@ pub fn Sketch.forget_lone_item<E>(edit self, list: Ref, index: Size, fetch: fn(I
 // Makes room for an item at this index, or for a member with this new name, and returns its place.
 pub fn Sketch.insert<E>(edit self, parent: Ref, key: Key, fetch: fn(Id) -> Text? fails E) -> Ref
     fails E | ReadError {
-  item = Item { name: if key is :name(name) { name } else { "" }, value: @add(:plain(:null)) }
+  item = Item { name: if key is :name(name) { name } else { "" }, value: @add(:vacant) }
   if @top_of(parent) is some(top) {
     spot = @open_spot(top, key, fetch)
     @change_items(spot, items => items.insert(spot.index, item))
@@ -578,6 +602,6 @@ pub fn Sketch.nests_within(self, at: Ref, levels: Int) -> Bool {
     :plain(value) => rules.nests_within(value, levels)
     :object(_) | :list(_) | :wide_object(_) =>
       levels > 0 and @children(at).shown.all(item => @nests_within(item.value, levels - 1))
-    :long_text(_) | :link(_, _) | :group_item(_, _) => true
+    :long_text(_) | :link(_, _) | :group_item(_, _) | :vacant => true
   }
 }

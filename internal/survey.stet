@@ -1,0 +1,100 @@
+// Matches a hint's patterns against a sketch, as far as it has been opened.
+
+import ./piece { Id, ReadError }
+import ./pointer
+import ./sketch { Hidden, Ref, Sketch }
+
+// A value in a sketch. If it's stored in a group's piece, `holder` is the group's value that it is,
+// or lies inside.
+pub data Place { at: Ref, path: Text, holder: Holder? = none }
+
+pub data Holder { at: Ref, path: Text }
+
+pub fn Place.root(record: Sketch) -> Place { Place { at: sketch.root, path: "" }.held_in(record) }
+
+pub fn Place.child(self, step: Str, at: Ref, record: Sketch) -> Place {
+  Place { at, path: pointer.child(@path, step), holder: @holder }.held_in(record)
+}
+
+// Opening a link may show that it leads to a stand-in, so the holder is looked for each time.
+fn Place.held_in(take self, record: Sketch) -> Place {
+  if @holder is none and record.stand_ins.has(@at) { @holder = Holder { at: @at, path: @path } }
+  self
+}
+
+// The places from the root to the end of these steps, which have to be in view.
+pub fn trail(edit record: Sketch, steps: [Text]) -> List<Place> {
+  var places: List<Place> = [Place.root(record)]
+  for depth, step in steps {
+    :found(at) = record.look(places[depth].at, step) else panic("the path has been opened")
+    places.push(places[depth].child(step, at, record))
+  }
+
+  places
+}
+
+// The matches that are in view, and what may hide others.
+pub data Survey { found: List<Place> = [], hidden: List<Hidden> = [] }
+
+pub fn look(edit record: Sketch, start: Place, patterns: [List<Text>]) -> Survey {
+  var survey = Survey {}
+  for steps in patterns { survey.add(edit record, start.held_in(record), steps) }
+  survey
+}
+
+// The step "*" matches every item or member.
+// allow(may-not-terminate): each call takes one of the steps.
+fn Survey.add(edit self, edit record: Sketch, place: Place, steps: [Text]) {
+  [step, ..] = steps else {
+    match record.parts[place.at] {
+      :vacant => {}
+      :link(_, _) => @hidden.push(:value(place.at))
+      else => @found.push(place)
+    }
+
+    return
+  }
+
+  if step == "*" {
+    record.take_apart(place.at)
+    children = record.children(place.at)
+    @hidden.extend(children.hidden)
+    for child in children.shown {
+      @add(edit record, place.child(child.name, child.value, record), steps[1..])
+    }
+
+    return
+  }
+
+  match record.look(place.at, step) {
+    :found(at) => @add(edit record, place.child(step, at, record), steps[1..])
+    :hidden(hidden) => @hidden.push(hidden)
+    :absent => {}
+  }
+}
+
+// Returns every match, and fetches whatever that takes.
+// allow(may-not-terminate): each pass opens a piece, and an id fixes all that's behind it.
+pub fn find_all<E>(
+  edit record: Sketch,
+  start: Place,
+  patterns: [List<Text>],
+  fetch: fn(Id) -> Text? fails E,
+) -> List<Place> fails E | ReadError {
+  loop {
+    Survey { found, hidden } = look(edit record, start, patterns)
+    if hidden.is_empty() { return found }
+    for one in hidden { record.open(one, fetch) }
+  }
+}
+
+// Fetches all of a value, and returns the group's values that it's in or that are in it.
+// allow(may-not-terminate): each call goes one level further into the record.
+pub fn holders<E>(edit record: Sketch, place: Place, fetch: fn(Id) -> Text? fails E) -> List<Holder>
+    fails E | ReadError {
+  children = record.all_children(place.at, fetch)
+  if place.held_in(record).holder is some(holder) { return [holder] }
+  children.flat_map(
+    child => holders(edit record, place.child(child.name, child.value, record), fetch)
+  )
+}

@@ -1,0 +1,199 @@
+// Finds the values that hints tie to those that an edit touches, without fetching the others.
+//
+// It relies on the stored version having kept the hints. So wherever a hint applies, any one of its
+// values says where they all are:
+// - If it's in its own place, the rest are in the same piece, and so are in view too.
+// - If it's a link to a group's piece, so are the rest. They're all found and released, since a
+//   change to that piece changes every link to it.
+
+import json { Tree }
+import ./groups { Groups, Hint, Match }
+import ./piece { Id, ReadError }
+import ./pointer { InvalidPath }
+import ./sketch { Ref, Sketch }
+import ./survey { Holder, Place }
+
+pub type Ties {
+  hints: List<Hint>,
+  // By hint and base, where an earlier edit has already found the tied values.
+  settled: Set<(Size, Ref)> = Set(),
+}
+
+pub fn Ties.new(hints: [List<Text>]) -> Ties fails InvalidPath {
+  Ties { hints: groups.parse(hints) }
+}
+
+// One place where a hint applies.
+data Instance { hint: Size, base: Place }
+
+// An instance whose base is above some place, and whose patterns go on from there as `tails`.
+pub data Crossing { instance: Instance, place: Place, tails: List<List<Text>> }
+
+fn is_match(pattern: [Text], steps: [Text]) -> Bool {
+  pattern.size >= steps.size
+    and List.filled_by(steps.size, at => pattern[at] == "*" or pattern[at] == steps[at]).all(b => b)
+}
+
+// The instances that may tie what's at `step` in the value at `steps` to something outside it.
+pub fn Ties.crossings(self, edit record: Sketch, steps: [Text], step: Str) -> List<Crossing> {
+  trail = survey.trail(edit record, steps)
+  parent = trail[steps.size]
+  place = Place { ..parent, path: pointer.child(parent.path, step) }
+  all_steps = steps + [Text(step)]
+  @hints.filter_map(hint => {
+    depth = hint.common.size
+    base = try trail.get(depth)
+    if base.holder is not none or not is_match(hint.common, steps[..depth]) { return none }
+    below = all_steps[depth..]
+    tails = hint.rests.filter(rest => is_match(rest, below)).map(rest => copy rest[below.size..])
+    if tails.is_empty() { return none }
+    Crossing { instance: Instance { hint: hint.position, base }, place, tails }
+  })
+}
+
+// Finds where an instance's values are, if an edit takes one away or brings one. `before` is what
+// it has taken out, and `after` what it will put there.
+// allow(may-not-terminate): each pass opens a piece, and an id fixes all that's behind it.
+pub fn Ties.settle<E>(
+  edit self,
+  edit record: Sketch,
+  crossing: Crossing,
+  before: Ref,
+  after: Tree?,
+  fetch: fn(Id) -> Text? fails E,
+) fails E | ReadError {
+  Instance { hint, base } = crossing.instance
+  if @settled.has((hint, base.at)) { return }
+  brings_one = after is some(value)
+    and crossing.tails.any(tail => not groups.matches("", value, tail).is_empty())
+
+  // The search doubles, so that it neither goes far past the first value nor starts often.
+  var batch = 1
+  loop {
+    inside = survey.look(edit record, Place { ..crossing.place, at: before }, crossing.tails)
+    if not brings_one and inside.found.is_empty() and inside.hidden.is_empty() { return }
+    outside = survey.look(edit record, base, @hints[hint].rests)
+    if (inside.found.first() else outside.found.first()) is some(one) {
+      if one.holder is not none { @release(edit record, [crossing.instance], fetch) }
+      break
+    }
+
+    if outside.hidden.is_empty() { break }
+
+    // What was taken out is only fetched to spare a longer search of the rest.
+    is_inside_less = not brings_one and inside.hidden.size < outside.hidden.size
+    hidden = if is_inside_less { inside.hidden } else { outside.hidden }
+    for one in hidden.first_items(batch) { record.open(one, fetch) }
+    batch = min(2 * batch, max(hidden.size, 2))
+  }
+
+  @settled.add((hint, base.at))
+}
+
+// Prepares to change something inside the value at `steps`, which may be a tied one.
+pub fn Ties.release_around<E>(
+  self,
+  edit record: Sketch,
+  steps: [Text],
+  fetch: fn(Id) -> Text? fails E,
+) fails E | ReadError {
+  holder = survey.trail(edit record, steps)[steps.size].holder else return
+  @release(edit record, @release_one(edit record, holder, fetch), fetch)
+}
+
+// The indexes from..to of a list.
+pub data Shift { from: Size, to: Int }
+
+// Releases every value of the hints that name these items of the list at `steps` by position.
+pub fn Ties.release_shifted<E>(
+  self,
+  edit record: Sketch,
+  steps: [Text],
+  shifted: Shift?,
+  fetch: fn(Id) -> Text? fails E,
+) fails E | ReadError {
+  shift = shifted else return
+  trail = survey.trail(edit record, steps)
+  var instances = List<Instance>()
+  for hint in @hints {
+    names_one = hint.rests.any(rest => {
+      pattern = hint.common + rest
+      is_match(pattern, steps)
+        and pattern.get(steps.size) is some(step)
+        and pointer.index(step) is some(index)
+        and shift.from <= index < shift.to
+    })
+
+    if not names_one { continue }
+    depth = min(hint.common.size, steps.size)
+    for base in survey.find_all(edit record, trail[depth], [copy hint.common[depth..]], fetch) {
+      instances.push(Instance { hint: hint.position, base })
+    }
+  }
+
+  @release(edit record, instances, fetch)
+}
+
+// Brings these instances' values into view and back to their own places, and then those of every
+// instance that shared a group with them.
+// allow(may-not-terminate): each instance is released once.
+fn Ties.release<E>(
+  self,
+  edit record: Sketch,
+  take waiting: List<Instance>,
+  fetch: fn(Id) -> Text? fails E,
+) fails E | ReadError {
+  var done = Set<(Size, Ref)>()
+  while waiting.pop() is some(instance) {
+    if instance.base.holder is not none or not done.add((instance.hint, instance.base.at)) {
+      continue
+    }
+
+    for place in survey.find_all(edit record, instance.base, @hints[instance.hint].rests, fetch) {
+      for holder in survey.holders(edit record, place, fetch) {
+        waiting.append(@release_one(edit record, holder, fetch))
+      }
+    }
+  }
+}
+
+// Releases one of a group's values, and returns the instances that tie it to the others.
+fn Ties.release_one<E>(
+  self,
+  edit record: Sketch,
+  holder: Holder,
+  fetch: fn(Id) -> Text? fails E,
+) -> List<Instance> fails E | ReadError {
+  if not record.stand_ins.has(holder.at) { return [] }
+  record.release(holder.at, fetch)
+  var steps = pointer.parse(holder.path) catch _ { panic("it was made from steps") }
+  last = steps.pop() else return []
+  @crossings(edit record, steps, last).filter_map(crossing => {
+    inside = survey.look(edit record, Place { ..crossing.place, at: holder.at }, crossing.tails)
+    if inside.found.is_empty() { none } else { crossing.instance }
+  })
+}
+
+// The groups among the values that are in view, and each of those values.
+pub data Plan { groups: Groups, values: Map<Ref, Tree> }
+
+// Once the edits have been made, an instance with a value in its own place has them all in view.
+pub fn Ties.plan<E>(self, edit record: Sketch, fetch: fn(Id) -> Text? fails E) -> Plan
+    fails E | ReadError {
+  var found = List<(Instance, List<Place>)>(), values = Map<Ref, Tree>()
+  for hint in @hints {
+    for base in survey.look(edit record, Place.root(record), [hint.common]).found {
+      places =
+        survey.look(edit record, base, hint.rests).found.filter(place => place.holder is none)
+      for place in places { values[place.at] = record.value_of(place.at, fetch) }
+      found.push((Instance { hint: hint.position, base }, places))
+    }
+  }
+
+  joined = groups.join(found.map(((instance, places)) => groups.Instance {
+    origin: @hints[instance.hint].origin(instance.base.path),
+    tied: places.map(place => Match { path: place.path, value: values[place.at] }),
+  }))
+
+  Plan { groups: joined, values }
+}
