@@ -50,7 +50,7 @@ fn Entry.salt(self) -> u64 {
 
 // Returns the root's id, and all of the pieces.
 pub fn cut_record(record: Tree, groups: Groups, rules: Rules) -> (Id, Pile) fails Refusal {
-  cut_by(groups, rules, cutter => cutter.cut(record, ""))
+  cut_by(groups, rules, is_edit: false, cutter => cutter.cut(record, ""))
 }
 
 // The same, where `cut_root` cuts the record until the rest would fit in a piece.
@@ -63,13 +63,14 @@ pub fn cut_record(record: Tree, groups: Groups, rules: Rules) -> (Id, Pile) fail
 pub fn cut_by(
   groups: Groups,
   rules: Rules,
+  is_edit: Bool,
   cut_root: fn(edit Cutter) -> Draft fails Refusal,
 ) -> (Id, Pile) fails Refusal {
   var apart = Set<Size>(), may_use_slots = true
   loop {
     var cutter = Cutter { pile: Pile(rules), groups }
     root = {
-      for group in apart { cutter.set_apart(group, may_use_slots) }
+      for group in apart { cutter.set_apart(group, may_use_slots, is_edit) }
       cutter.store(cut_root(edit cutter), "")
     } catch refusal {
       if cutter.slotted.is_empty() { fail refusal }
@@ -83,11 +84,14 @@ pub fn cut_by(
   }
 }
 
-fn Cutter.set_apart(edit self, number: Size, may_use_slots: Bool) fails Refusal {
+fn Cutter.set_apart(edit self, number: Size, may_use_slots: Bool, is_edit: Bool) fails Refusal {
   group = @groups.all[number]
   body = format.list(group.values.map(value => value[..]))
   if not @fits(body) { fail :inseparable(group.paths) }
-  if may_use_slots and group.values.size > most_links {
+
+  // Finding a link behind a wildcard takes a search, which one edit shouldn't leave for the next.
+  wants_slots = group.values.size > most_links or is_edit and group.origin.has_wildcard
+  if may_use_slots and wants_slots {
     @apart[number] = :slots
     @slotted.get_or_insert(group.origin.base, []).push(number)
     for path in pointer.ancestors(group.origin.base) { @above_bases.add(path) }
@@ -97,28 +101,32 @@ fn Cutter.set_apart(edit self, number: Size, may_use_slots: Bool) fails Refusal 
 }
 
 fn Cutter.store_group(edit self, group: Group, take body: Text) -> Id fails Refusal {
+  @add_piece(body) else fail :inseparable(group.paths)
+}
+
+// Returns none if it's over the limit.
+pub fn Cutter.add_piece(edit self, take body: Text) -> Id? {
   piece = Piece(body)
   id = piece.id
-  if not @pile.add(piece) { fail :inseparable(group.paths) }
-  id
+  if @pile.add(piece) { id } else { none }
 }
 
 // Moves parts of a value out until the rest would fit in a piece of its own, and returns the rest.
 pub fn Cutter.cut(edit self, value: Tree, path: Str) -> Draft fails Refusal {
-  @finish(@cut_to_fit(value, path), path)
-}
-
-// Completes a value whose contents have been cut.
-pub fn Cutter.finish(edit self, take rest: Draft, path: Str) -> Draft fails Refusal {
-  if @slotted.has(path) { @fill_slots(rest, path) } else { rest }
+  @fill_slots(@cut_to_fit(value, path), path, Map())
 }
 
 // Stores the groups that have this base, now that the order of their slots is known, and names
-// their pieces around the value.
-fn Cutter.fill_slots(edit self, value: Draft, path: Str) -> Draft fails Refusal {
+// their pieces around the value, along with any `pieces` that are known already.
+pub fn Cutter.fill_slots(
+  edit self,
+  take value: Draft,
+  path: Str,
+  take pieces: Map<Label, Id>,
+) -> Draft fails Refusal {
+  if pieces.is_empty() and not @slotted.has(path) { return value }
   positions = value.slot_positions()
-  var pieces = Map<Label, Id>()
-  for number in copy @slotted[path] {
+  for number in copy @slotted.get(path) else [] {
     group = @groups.all[number]
     label = group.origin.hint
     body = format.list(positions[label].map(at => group.values[at][..]))
@@ -390,10 +398,7 @@ fn Cutter.store(edit self, body: Draft, path: Str) -> Id fails Refusal {
     if count != @groups.all[group].paths.size { @scattered.add(group) }
   }
 
-  piece = Piece(body.text)
-  id = piece.id
-  if not @pile.add(piece) { fail :too_large(path) }
-  id
+  @add_piece(body.text) else fail :too_large(path)
 }
 
 pub fn Cutter.fits(self, body: Str) -> Bool { @pile.rules.fits(body) }

@@ -16,6 +16,17 @@ pub type Mark =
   | in_place(group: Size)
   // It has a slot, in the text or behind a link, and the group's piece is yet to be named.
   | slot(label: Label, position: Size, hash: u64)
+  // The same for `count` values of a group that was stored with slots, and is being edited.
+  | stored_slots(label: Label, from: Size, count: Size)
+
+// The label of a mark's slots, and how many it stands for.
+fn Mark.slots(self) -> (Label, Size)? {
+  match self {
+    :in_place(_) => none
+    :slot(label, _, _) => (label, 1)
+    :stored_slots(label, _, count) => (label, count)
+  }
+}
 
 // What's written in place of the values of a group that has a piece of its own.
 pub type StandIn = links(Id) | slots
@@ -55,7 +66,7 @@ pub fn range(id: Id, count: Size, from: Text?, list: Draft) -> Draft {
 pub fn with_groups(pieces: Map<Label, Id>, value: Draft) -> Draft {
   Draft {
     text: format.with_groups(pieces, value.text),
-    marks: value.marks.filter(mark => not (mark is :slot(label, _, _) and pieces.has(label))),
+    marks: value.marks.filter(mark => not (mark.slots() is some((label, _)) and pieces.has(label))),
   }
 }
 
@@ -80,10 +91,15 @@ pub fn Draft.slots_hash(self) -> u64 {
 }
 
 fn Draft.slot_counts(self) -> SlotCounts {
-  @slot_positions().map((label, positions) => (label, positions.size))
+  var counts = Map<Label, Size>()
+  for mark in @marks {
+    if mark.slots() is some((label, count)) { counts.get_or_insert(label, 0) += count }
+  }
+
+  counts.map((label, count) => (label, count))
 }
 
-fn Draft.slots(self) -> List<Mark> { @marks.filter(mark => mark is :slot(_, _, _)) }
+fn Draft.slots(self) -> List<Mark> { @marks.filter(mark => mark.slots() is not none) }
 
 // Writes the value at `path` without cutting it. `apart` has the groups that have pieces of their
 // own.

@@ -100,6 +100,12 @@ pub fn join(take all: List<Instance>) -> Groups {
 
 pub fn Groups.membership(self, path: Str) -> Membership? { @memberships.get(path) }
 
+// The group of a value that a hint has matched, which may lie inside another of the group's.
+pub fn Groups.around(self, path: Str) -> Size {
+  members = (pointer.ancestors(path) + [path]).filter_map(outer => @membership(outer))
+  members[0].group
+}
+
 pub fn Groups.has_any_inside(self, path: Str) -> Bool { @holders.has(path) }
 
 fn Groups.add(edit self, group: Size, member: Match) {

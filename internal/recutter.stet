@@ -2,24 +2,37 @@
 // its bounds while it can, so a piece that was only looked at comes out the same.
 
 import ./cutter { Cutter, Entry, separator }
-import ./draft { Draft }
-import ./format
+import ./draft { Draft, Mark }
+import ./format { Label }
 import ./groups
 import ./piece { Id, ReadError }
 import ./pile { Pile }
 import ./pointer { InvalidPath }
 import ./ranges { Place, Slice }
 import ./rules { Refusal, Rules }
-import ./sketch { Item, Ref, Sketch, StretchRef }
+import ./runs { Run }
+import ./sketch { Item, Ref, Sketch, Span, StretchRef }
+import ./survey
 import ./ties { Plan, Ties }
 
-type Recutter { record: read Sketch, plan: read Plan, needs: List<Need> = [] }
+type Recutter {
+  record: read Sketch,
+  plan: read Plan,
+  // The sketch's groups whose bases are being cut, each with the values that have been found for it
+  // in the sketch. Those are numbered on from the stored ones.
+  entered: Map<Size, List<Text>> = Map(),
+  needs: List<Need> = [],
+}
 
 // What has to be fetched before the cutting starts again.
 type Need =
   | neighbor(StretchRef)
   // This wide object has no ranges left.
   | narrowing(Ref)
+  // This group has changed, and its piece has to be written again.
+  | values(group: Size)
+  // This group can't be kept as it is, so the cutter has to see all of its values.
+  | dissolving(group: Size)
 
 // Returns the root's id, and the pieces of all that's in view.
 pub fn cut<E>(
@@ -28,15 +41,16 @@ pub fn cut<E>(
   rules: Rules,
   fetch: fn(Id) -> Text? fails E,
 ) -> (Id, Pile) fails E | ReadError | Refusal | InvalidPath {
-  while record.groups.is_empty() {
+  loop {
     plan = ties.plan(edit record, fetch)
     var needs = List<Need>()
-    version = cutter.cut_by(plan.groups, rules, cutter => {
+    version = cutter.cut_by(plan.groups, rules, is_edit: true, cutter => {
       var recutter = Recutter { record, plan }
       root = recutter.cut(edit cutter, sketch.root, "")
       needs = recutter.needs
       root
-    }) catch :no_room_for_links(_) {
+    }) catch refusal {
+      if is_final(refusal, edit record) { fail refusal }
       break
     }
 
@@ -45,28 +59,122 @@ pub fn cut<E>(
       match need {
         :neighbor(at) => record.open(:stretch(at), fetch)
         :narrowing(at) => record.narrow(at, fetch)
+        :values(group) => record.fetch_values(group, fetch)
+        :dissolving(group) => record.dissolve(group, fetch)
       }
     }
   }
 
-  // At a tight limit, cuts in other places may have room.
   whole = record.value_of(sketch.root, fetch)
   cutter.cut_record(whole, groups.find(whole, rules.inseparable), rules)
+}
+
+// Whether a split would be refused too. At a tight limit, it may find room by cutting in other
+// places, or by doing without slots.
+fn is_final(refusal: Refusal, edit record: Sketch) -> Bool {
+  match refusal {
+    :inseparable(_) | :too_deep => true
+    :no_room_for_links(_) => false
+    :too_large(path) => {
+      steps = pointer.parse(path) catch _ { panic("it was made from steps") }
+      record.groups.is_empty()
+        or record.parts[survey.trail(edit record, steps)[steps.size].at] is :plain(_)
+    }
+  }
 }
 
 // allow(may-not-terminate): each call goes one level further into the record.
 fn Recutter.cut(edit self, edit cutter: Cutter, at: Ref, path: Str) -> Draft fails Refusal {
   (record, plan) = (@record, @plan)
-  if record.stand_ins.get(at) is some(stand_in) {
-    return Draft { text: format.item_link(stand_in.piece, stand_in.position) }
+  stand_in = record.stand_ins.get(at)
+  if (stand_in?.group else plan.joining.get(at)) is some(group) { return @slot(group, at) }
+  if stand_in is some(link) {
+    return Draft { text: format.item_link(link.piece, link.position) }
   }
 
   if plan.values.get(at) is some(tied) { return cutter.cut(tied, path) }
-  rest = match record.parts[at] {
-    :plain(value) => return cutter.cut(value, path)
+
+  named = record.groups_around(at)
+  for group in named { @entered[group] = [] }
+  rest = @cut_part(edit cutter, at, path)
+  var pieces = Map<Label, Id>()
+  for group in named {
+    if @store_group(edit cutter, group, rest) is some(id) {
+      pieces[record.groups[group].label] = id
+    }
+  }
+
+  cutter.fill_slots(rest, path, pieces)
+}
+
+fn Recutter.slot(edit self, number: Size, at: Ref) -> Draft {
+  (record, plan) = (@record, @plan)
+  group = record.groups[number]
+  text = format.slot(group.label)
+
+  // An edit has tied it to something outside its base.
+  edit found = @entered.get(number) else {
+    @needs.push(:dissolving(number))
+    return Draft { text }
+  }
+
+  var position = group.count + found.size
+  if record.parts[at] is :group_item(_, stored) {
+    position = stored
+  } else {
+    var value = ""
+    format.write(edit value, plan.values[at])
+    found.push(value)
+  }
+
+  Draft { text, marks: [:stored_slots(group.label, position, 1)] }
+}
+
+// Returns the piece for a group's slots in this value, or none if it has none left.
+fn Recutter.store_group(edit self, edit cutter: Cutter, number: Size, base: Draft) -> Id? {
+  record = @record
+  group = record.groups[number]
+  found = @entered.swap_remove(number) else panic("its base was entered")
+  var runs = List<Run>()
+  for mark in base.marks {
+    :stored_slots(label, from, count) = mark else continue
+    if label != group.label { continue }
+    if edit runs.last() is some(last) and last.to == from {
+      last.to += count
+    } else {
+      runs.push(Run { from, to: from + count })
+    }
+  }
+
+  if runs.is_empty() { return none }
+  if runs == [Run { from: 0, to: group.count }] { return group.piece }
+  stored = group.values else {
+    @needs.push(:values(number))
+    return group.piece
+  }
+
+  all = stored.map(value => value[..]) + found.map(value => value[..])
+  id = cutter.add_piece(format.list(runs.flat_map(run => copy all[run.from..run.to])))
+
+  // Only its values' paths can say whether it's still one group, and which values to name if so.
+  if id is none { @needs.push(:dissolving(number)) }
+  id else group.piece
+}
+
+// Stands for a piece that hasn't been fetched, as far as its link has to describe it.
+fn Recutter.hidden(self, spans: [Span]) -> Draft {
+  marks =
+    spans.map(span => Mark.stored_slots(@record.groups[span.group].label, span.from, span.count))
+  Draft { text: "", marks }
+}
+
+fn Recutter.cut_part(edit self, edit cutter: Cutter, at: Ref, path: Str) -> Draft fails Refusal {
+  record = @record
+  match record.parts[at] {
+    :plain(value) => cutter.cut(value, path)
     :long_text(node) => Draft { text: format.encode(node) }
-    :link(id, _) => Draft { text: format.link(id, []) }
-    :group_item(_, _) | :vacant => panic("it has a stand-in, and no edit is under way")
+    :link(id, spans) => draft.link(id, @hidden(spans))
+    :group_item(_, _) | :vacant => panic("it has no stand-in, and no edit is under way")
     :object(members) => {
       values = members.map((name, value) => @cut(edit cutter, value, pointer.child(path, name)))
       cutter.join_members(members.keys(), values, path)
@@ -87,8 +195,6 @@ fn Recutter.cut(edit self, edit cutter: Cutter, at: Ref, path: Str) -> Draft fai
       ranges.fit(edit cutter, entries, path, members => format.wide_object(members, order))
     }
   }
-
-  cutter.finish(rest, path)
 }
 
 // Returns what a stretch would have in its piece, or else the link to it if it's closed. It starts
@@ -104,8 +210,8 @@ fn Recutter.entries(
   record = @record
   stretch = record.stretches[at]
   match stretch.contents {
-    :closed(id, _) => {
-      link = Draft { text: format.range(id, stretch.count, stretch.from, []) }
+    :closed(id, spans) => {
+      link = draft.range(id, stretch.count, stretch.from, @hidden(spans))
       [Entry { draft: link, count: stretch.count, depth: 1, from: stretch.from }]
     }
     :items(items) if stretch.from is some(from) => @members(edit cutter, items, from, removed, path)

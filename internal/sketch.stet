@@ -54,10 +54,21 @@ pub type Contents =
 pub data Item { name: Text, value: Ref }
 
 // A stored group that has slots.
-pub data SlotGroup { piece: Id, label: Label }
+pub data SlotGroup {
+  piece: Id,
+  label: Label,
+  // The value that it's named around.
+  base: Ref,
+  count: Size = 0,
+  // Its values as they're written, once they've been fetched.
+  values: List<Text>? = none,
+  // Whether all of its values have been released.
+  is_dissolved: Bool = false,
+}
 
-// A link to this item of a group's piece was stored in a value's place.
-pub data StandIn { piece: Id, position: Size }
+// What was stored in place of this item of a group's piece: a slot of one of `Sketch.groups`, or
+// else a link.
+pub data StandIn { piece: Id, position: Size, group: Size? }
 
 // Says that the slots behind a link stand for these values of one of `Sketch.groups`. Unlike a
 // count, it stays true when slots come and go in front of it.
@@ -72,6 +83,7 @@ pub type Sketch {
   pub readonly parts: List<Part>,
   pub readonly stretches: List<Stretch> = [],
   pub readonly groups: List<SlotGroup> = [],
+  groups_by_base: Map<Ref, List<Size>> = Map(),
   // A value keeps its stand-in until it's released, even once it has been fetched.
   pub readonly stand_ins: Map<Ref, StandIn> = Map(),
   // The objects whose order is out of date, since names have come or gone.
@@ -156,21 +168,27 @@ fn Sketch.load(edit self, at: Ref, node: Node, edit source: Source) fails ReadEr
     :link(id, slots) => @parts[at] = :link(id, source.spans(slots))
     :item_link(piece, position) => {
       @parts[at] = :group_item(piece, position)
-      @stand_ins[at] = StandIn { piece, position }
+      @stand_ins[at] = StandIn { piece, position, group: none }
     }
     :slot(label) => {
       span = source.next(label, 1)
-      @parts[at] = :group_item(@groups[span.group].piece, span.from)
+      piece = @groups[span.group].piece
+      @parts[at] = :group_item(piece, span.from)
+      @stand_ins[at] = StandIn { piece, position: span.from, group: span.group }
     }
     :with_groups(groups, inner) => {
       for (label, piece) in groups {
         if source.left.has(label) { fail :malformed }
         source.left[label] = Span { group: @groups.size, from: 0, count: json.max_size }
-        @groups.push(SlotGroup { piece, label })
+        @groups_by_base.get_or_insert(at, []).push(@groups.size)
+        @groups.push(SlotGroup { piece, label, base: at })
       }
 
       @load(at, inner.value, edit source)
-      for (label, _) in groups { _ = source.left.swap_remove(label) }
+      for (label, _) in groups {
+        left = source.left.swap_remove(label) else panic("it was put there above")
+        @groups[left.group].count = left.from
+      }
     }
     :scalar(_) | :range(_) => fail :malformed
   }
@@ -451,6 +469,7 @@ pub fn Sketch.set(edit self, at: Ref, take value: Tree) { @parts[at] = :plain(va
 pub fn Sketch.detach(edit self, at: Ref) -> Ref {
   detached = @add(replace(edit @parts[at], :vacant))
   if @stand_ins.swap_remove(at) is some(stand_in) { @stand_ins[detached] = stand_in }
+  _ = @groups_by_base.swap_remove(at)
   detached
 }
 
@@ -458,6 +477,48 @@ pub fn Sketch.detach(edit self, at: Ref) -> Ref {
 pub fn Sketch.release<E>(edit self, at: Ref, fetch: fn(Id) -> Text? fails E) fails E | ReadError {
   @open(:value(at), fetch)
   _ = @stand_ins.swap_remove(at)
+}
+
+// The groups with slots that are named around this value.
+pub fn Sketch.groups_around(self, at: Ref) -> List<Size> {
+  (@groups_by_base.get(at) else return []).filter(group => not @groups[group].is_dissolved)
+}
+
+// The values that have been fetched from a group's piece, and still have their slots.
+pub fn Sketch.fetched_slots(self) -> List<Ref> {
+  @stand_ins.filter_map((at, stand_in) => {
+    if stand_in.group is none or @parts[at] is :group_item(_, _) { none } else { at }
+  })
+}
+
+// Releases all of a group's values, and fetches the pieces that have their slots.
+// allow(may-not-terminate): each pass opens a piece, or goes further into the record.
+pub fn Sketch.dissolve<E>(edit self, group: Size, fetch: fn(Id) -> Text? fails E)
+    fails E | ReadError {
+  if replace(edit @groups[group].is_dissolved, true) { return }
+  var waiting: List<Ref> = [@groups[group].base]
+  while waiting.pop() is some(at) {
+    if @stand_ins.get(at)?.group == group { @release(at, fetch) }
+    Children { shown, hidden } = @children(at)
+    with_slots = hidden.filter(one => @spans_behind(one).any(span => span.group == group))
+    for one in with_slots { @open(one, fetch) }
+    waiting.append(if with_slots.is_empty() { shown.map(child => child.value) } else { [at] })
+  }
+}
+
+fn Sketch.spans_behind(self, hidden: Hidden) -> List<Span> {
+  match hidden {
+    :value(at) if @parts[at] is :link(_, spans) => spans
+    :stretch(at) if @stretches[at].contents is :closed(_, spans) => spans
+    else => []
+  }
+}
+
+pub fn Sketch.fetch_values<E>(edit self, group: Size, fetch: fn(Id) -> Text? fails E)
+    fails E | ReadError {
+  :list(values) = @reader.open(@groups[group].piece, fetch).value else fail ReadError.malformed
+  if values.size != @groups[group].count { fail ReadError.malformed }
+  @groups[group].values = values.map(value => format.encode(value))
 }
 
 // Returns the spot for a key, once it has items.

@@ -8,7 +8,8 @@ import ./sketch { Hidden, Ref, Sketch }
 // or lies inside.
 pub data Place { at: Ref, path: Text, holder: Holder? = none }
 
-pub data Holder { at: Ref, path: Text }
+// `group` is one of the sketch's, or none if the value has a link and not a slot.
+pub data Holder { at: Ref, path: Text, group: Size? }
 
 pub fn Place.root(record: Sketch) -> Place { Place { at: sketch.root, path: "" }.held_in(record) }
 
@@ -18,7 +19,10 @@ pub fn Place.child(self, step: Str, at: Ref, record: Sketch) -> Place {
 
 // Opening a link may show that it leads to a stand-in, so the holder is looked for each time.
 fn Place.held_in(take self, record: Sketch) -> Place {
-  if @holder is none and record.stand_ins.has(@at) { @holder = Holder { at: @at, path: @path } }
+  if @holder is none and record.stand_ins.get(@at) is some(stand_in) {
+    @holder = Holder { at: @at, path: @path, group: stand_in.group }
+  }
+
   self
 }
 

@@ -5,6 +5,7 @@
 // - If it's in its own place, the rest are in the same piece, and so are in view too.
 // - If it's a link to a group's piece, so are the rest. They're all found and released, since a
 //   change to that piece changes every link to it.
+// - If it's a slot, so are the rest. They can stay hidden, and new values join that group.
 
 import json { Tree }
 import ./groups { Groups, Hint, Match }
@@ -15,8 +16,9 @@ import ./survey { Holder, Place }
 
 pub type Ties {
   hints: List<Hint>,
-  // By hint and base, where an earlier edit has already found the tied values.
-  settled: Set<(Size, Ref)> = Set(),
+  // By hint and base, where an earlier edit has already found the tied values, and which of the
+  // sketch's groups has them if they have slots.
+  settled: Map<(Size, Ref), Size?> = Map(),
 }
 
 pub fn Ties.new(hints: [List<Text>]) -> Ties fails InvalidPath {
@@ -28,6 +30,15 @@ data Instance { hint: Size, base: Place }
 
 // An instance whose base is above some place, and whose patterns go on from there as `tails`.
 pub data Crossing { instance: Instance, place: Place, tails: List<List<Text>> }
+
+// The group with slots that an instance's values are known to be in. It takes no search to find one
+// that's named at the instance's own base.
+fn Ties.group_of(self, record: Sketch, instance: Instance) -> Size? {
+  named = record.groups_around(instance.base.at)
+  group = try (named.first_where(number => record.groups[number].label == instance.hint)
+    else try @settled.get((instance.hint, instance.base.at)))
+  if record.groups[group].is_dissolved { none } else { group }
+}
 
 fn is_match(pattern: [Text], steps: [Text]) -> Bool {
   pattern.size >= steps.size
@@ -63,18 +74,22 @@ pub fn Ties.settle<E>(
   fetch: fn(Id) -> Text? fails E,
 ) fails E | ReadError {
   Instance { hint, base } = crossing.instance
-  if @settled.has((hint, base.at)) { return }
+  if @settled.has((hint, base.at)) or @group_of(record, crossing.instance) is not none { return }
   brings_one = after is some(value)
     and crossing.tails.any(tail => not groups.matches("", value, tail).is_empty())
 
   // The search doubles, so that it neither goes far past the first value nor starts often.
-  var batch = 1
+  var batch = 1, group: Size? = none
   loop {
     inside = survey.look(edit record, Place { ..crossing.place, at: before }, crossing.tails)
     if not brings_one and inside.found.is_empty() and inside.hidden.is_empty() { return }
     outside = survey.look(edit record, base, @hints[hint].rests)
     if (inside.found.first() else outside.found.first()) is some(one) {
-      if one.holder is not none { @release(edit record, [crossing.instance], fetch) }
+      group = one.holder?.group
+      if one.holder is not none and group is none {
+        @release(edit record, [crossing.instance], fetch)
+      }
+
       break
     }
 
@@ -87,10 +102,10 @@ pub fn Ties.settle<E>(
     batch = min(2 * batch, max(hidden.size, 2))
   }
 
-  @settled.add((hint, base.at))
+  @settled[(hint, base.at)] = group
 }
 
-// Prepares to change something inside the value at `steps`, which may be a tied one.
+// Prepares to change something inside the value at `steps`, which may have a link to its group.
 pub fn Ties.release_around<E>(
   self,
   edit record: Sketch,
@@ -98,6 +113,7 @@ pub fn Ties.release_around<E>(
   fetch: fn(Id) -> Text? fails E,
 ) fails E | ReadError {
   holder = survey.trail(edit record, steps)[steps.size].holder else return
+  if holder.group is not none { return }
   @release(edit record, @release_one(edit record, holder, fetch), fetch)
 }
 
@@ -157,7 +173,7 @@ fn Ties.release<E>(
   }
 }
 
-// Releases one of a group's values, and returns the instances that tie it to the others.
+// Releases one of a group's values, and returns the instances that tie it to any that are left.
 fn Ties.release_one<E>(
   self,
   edit record: Sketch,
@@ -165,6 +181,11 @@ fn Ties.release_one<E>(
   fetch: fn(Id) -> Text? fails E,
 ) -> List<Instance> fails E | ReadError {
   if not record.stand_ins.has(holder.at) { return [] }
+  if holder.group is some(group) {
+    record.dissolve(group, fetch)
+    return []
+  }
+
   record.release(holder.at, fetch)
   var steps = pointer.parse(holder.path) catch _ { panic("it was made from steps") }
   last = steps.pop() else return []
@@ -174,26 +195,68 @@ fn Ties.release_one<E>(
   })
 }
 
-// The groups among the values that are in view, and each of those values.
-pub data Plan { groups: Groups, values: Map<Ref, Tree> }
+// What the hints ask of the values that are in view.
+pub data Plan {
+  groups: Groups,
+  values: Map<Ref, Tree>,
+  // The values that belong in one of the sketch's groups, and so aren't for the cutter to place.
+  joining: Map<Ref, Size>,
+}
 
-// Once the edits have been made, an instance with a value in its own place has them all in view.
+// Once the edits have been made, the values in view are all that an instance has, apart from any
+// that have slots.
+// allow(may-not-terminate): each pass dissolves a group.
 pub fn Ties.plan<E>(self, edit record: Sketch, fetch: fn(Id) -> Text? fails E) -> Plan
     fails E | ReadError {
-  var found = List<(Instance, List<Place>)>(), values = Map<Ref, Tree>()
+  loop {
+    found = @in_view(edit record)
+    var values = Map<Ref, Tree>()
+    for at in found.flat_map(((_, places)) => places.map(place => place.at))
+        + record.fetched_slots() {
+      if not values.has(at) { values[at] = record.value_of(at, fetch) }
+    }
+
+    joined = groups.join(found.map(((instance, places)) => groups.Instance {
+      origin: @hints[instance.hint].origin(instance.base.path),
+      tied: places.map(place => Match { path: place.path, value: values[place.at] }),
+    }))
+
+    // For each of those groups, the stored ones that it has values of.
+    var stored = List.filled(joined.all.size, Set<Size>())
+    for (instance, places) in found {
+      edit numbers = stored[joined.around(places[0].path)]
+      if @group_of(record, instance) is some(number) { numbers.add(number) }
+      numbers.extend(places.filter_map(place => place.holder?.group))
+    }
+
+    // Two groups' slots can't be merged without seeing them all.
+    merging = stored.filter(numbers => numbers.size > 1).flat_map(numbers => numbers.keys())
+    for number in merging { record.dissolve(number, fetch) }
+    if not merging.is_empty() { continue }
+
+    var joining = Map<Ref, Size>()
+    for (_, places) in found {
+      [number] = stored[joined.around(places[0].path)].keys() else continue
+      for place in places { joining[place.at] = number }
+    }
+
+    return Plan { groups: joined, values, joining }
+  }
+}
+
+// Each instance with its values that have been fetched, apart from those that keep their links.
+fn Ties.in_view(self, edit record: Sketch) -> List<(Instance, List<Place>)> {
+  var found = List<(Instance, List<Place>)>()
   for hint in @hints {
     for base in survey.look(edit record, Place.root(record), [hint.common]).found {
-      places =
-        survey.look(edit record, base, hint.rests).found.filter(place => place.holder is none)
-      for place in places { values[place.at] = record.value_of(place.at, fetch) }
-      found.push((Instance { hint: hint.position, base }, places))
+      places = survey.look(edit record, base, hint.rests).found.filter(place => {
+        record.parts[place.at] is not :group_item(_, _)
+          and (place.holder is none or place.holder?.group is not none)
+      })
+
+      if not places.is_empty() { found.push((Instance { hint: hint.position, base }, places)) }
     }
   }
 
-  joined = groups.join(found.map(((instance, places)) => groups.Instance {
-    origin: @hints[instance.hint].origin(instance.base.path),
-    tied: places.map(place => Match { path: place.path, value: values[place.at] }),
-  }))
-
-  Plan { groups: joined, values }
+  found
 }

@@ -2,7 +2,7 @@
 
 import json { Tree }
 import splitter { Edit, Refusal, Rules }
-import ../helpers { filler, parse }
+import ../helpers { filler, parse, prices }
 import ./costs { line, lines, order }
 import ./hints { are_together_in, ties }
 import ./stores { Cost, Store, adding, replacing }
@@ -74,4 +74,74 @@ test "an edit that makes inseparable values too large is refused, and names them
   expect store.apply([replacing("/status", filler("x", 4001))]) fails Refusal.inseparable([
     "/status",
   ])
+}
+
+test "an edit to one of many tied values fetches their piece, and not their places" {
+  var store = order_under([prices])
+  change = each(
+    replacing("/currency", `"USD"`),
+    replacing("/lines/300/price", "5"),
+    :remove("/lines/300"),
+    :remove("/lines/300/price"),
+    :remove("/currency"),
+    :add("/lines/-", line(600)),
+    :add("/lines/0", line(600)),
+  )
+
+  expect store.apply([change]).is_within(3, 3) and keeps_hints(store)
+}
+
+test "an edit that touches no tied value doesn't need their piece" {
+  var store = order_under([prices])
+  _ = store.bodies.swap_remove(store.pieces_for("/currency")[1])
+  expect store.apply([replacing("/lines/300/note", "0")]) == Cost { fetched: 2, written: 2 }
+}
+
+test "tied values go with the list that they were in, which isn't fetched" {
+  var store = order_under([prices])
+  expect store.apply([:remove("/lines")]).is_within(2, 2) and keeps_hints(store)
+  expect store.pieces_for().all(id => not store.bodies[id].contains("10,11"))
+}
+
+test "tied values may fill their piece exactly, and only the final record counts" {
+  var store = order_under([prices], 1330)
+  expect store.apply([:add("/lines/-", line(1330))]).is_within(6, 6)
+  expect store.bodies[store.pieces_for("/currency").last() else panic("it has one")].size == 4000
+
+  expect store.apply([:add("/lines/-", line(1331))]) fails Refusal.inseparable(paths)
+    and paths.size == 1333
+  expect store.apply([:add("/lines/-", line(1331)), :remove("/lines/0")]).is_within(10, 8)
+  expect store.is_right()
+}
+
+test "hints that share a value cost little more than one" {
+  var store = order_under([prices, ["/currency", "/lines/*/sku"]], 300)
+  for change in [
+    replacing("/currency", `"USD"`),
+    replacing("/lines/200/sku", "5"),
+    :add("/lines/-", line(300)),
+    :remove("/lines/100"),
+  ] {
+    expect store.apply([change]).is_within(4, 3) and keeps_hints(store)
+  }
+}
+
+test "a new value joins two groups, and once it's gone, they may outgrow one piece" {
+  var store = order_under([["/rate", "/lines/*/price"], ["/rate", "/lines/*/sku"]], 300)
+  _ = store.apply([adding("/rate", "1")])
+  expect keeps_hints(store)
+
+  growth = replacing("/lines/0/price", filler("p", 2000))
+  expect store.apply([growth]) fails Refusal.inseparable(_)
+  _ = store.apply([:remove("/rate")])
+  _ = store.apply([growth])
+  expect keeps_hints(store)
+}
+
+test "a value behind a wildcard is searched for only once" {
+  record = stores.edited(order(600), adding("/lines/500/tax", "1")) else panic("it applies")
+  var store = Store(record, Rules { limit: 4000, inseparable: [["/currency", "/lines/*/tax"]] })
+  expect store.apply([replacing("/currency", "1")]).written == 3
+  expect store.apply([replacing("/currency", "2")]) == Cost { fetched: 2, written: 2 }
+  expect keeps_hints(store)
 }
