@@ -26,6 +26,8 @@ pub type Cutter {
   above_bases: Set<Text> = Set(),
   // The groups whose values the cutting has put in different pieces.
   scattered: Set<Size> = Set(),
+  // The piece that each marked stand-in has been put in.
+  pub readonly homes: Map<Size, Id> = Map(),
 }
 
 // An item of a list that's being cut, or the link to a range of `count` items.
@@ -398,7 +400,12 @@ fn Cutter.store(edit self, body: Draft, path: Str) -> Id fails Refusal {
     if count != @groups.all[group].paths.size { @scattered.add(group) }
   }
 
-  @add_piece(body.text) else fail :too_large(path)
+  id = @add_piece(body.text) else fail :too_large(path)
+  for mark in body.marks {
+    if mark is :stand_in(at) { @homes[at] = id }
+  }
+
+  id
 }
 
 pub fn Cutter.fits(self, body: Str) -> Bool { @pile.rules.fits(body) }

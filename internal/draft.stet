@@ -18,11 +18,13 @@ pub type Mark =
   | slot(label: Label, position: Size, hash: u64)
   // The same for `count` values of a group that was stored with slots, and is being edited.
   | stored_slots(label: Label, from: Size, count: Size)
+  // The text itself has the stored link or slot of the value with this number in a sketch.
+  | stand_in(Size)
 
 // The label of a mark's slots, and how many it stands for.
 fn Mark.slots(self) -> (Label, Size)? {
   match self {
-    :in_place(_) => none
+    :in_place(_) | :stand_in(_) => none
     :slot(label, _, _) => (label, 1)
     :stored_slots(label, _, count) => (label, count)
   }

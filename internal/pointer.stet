@@ -17,6 +17,11 @@ pub fn parse(path: Str) -> List<Text> fails InvalidPath {
   rest.split('/').map(step => step.replace("~1", "/").replace("~0", "~"))
 }
 
+// The same, for a path that `child` has made.
+pub fn steps_of(path: Str) -> List<Text> {
+  parse(path) catch _ { panic("it was made from steps") }
+}
+
 // Returns the position in a list that a step names. Each has one spelling, so "01" names none.
 pub fn index(step: Str) -> Size? {
   at = try Size.of(try step.to_int())

@@ -18,11 +18,14 @@ import ./ties { Plan, Ties }
 type Recutter {
   record: read Sketch,
   plan: read Plan,
-  // The sketch's groups whose bases are being cut, each with the values that have been found for it
-  // in the sketch. Those are numbered on from the stored ones.
-  entered: Map<Size, List<Text>> = Map(),
+  // The sketch's groups whose bases are being cut.
+  entered: Map<Size, Seen> = Map(),
   needs: List<Need> = [],
 }
+
+// The slots of a group that are in view, and the values that the sketch has for some of them. Those
+// are numbered on from the stored ones.
+data Seen { slots: List<Ref> = [], values: List<Text> = [] }
 
 // What has to be fetched before the cutting starts again.
 type Need =
@@ -33,6 +36,8 @@ type Need =
   | values(group: Size)
   // This group can't be kept as it is, so the cutter has to see all of its values.
   | dissolving(group: Size)
+  // The same for the group that the value at this path links to.
+  | releasing(path: Text)
 
 // Returns the root's id, and the pieces of all that's in view.
 pub fn cut<E>(
@@ -47,6 +52,12 @@ pub fn cut<E>(
     version = cutter.cut_by(plan.groups, rules, is_edit: true, cutter => {
       var recutter = Recutter { record, plan }
       root = recutter.cut(edit cutter, sketch.root, "")
+      for links in plan.linked {
+        if recutter.are_reunited(cutter, links.map(link => link.at)) {
+          recutter.needs.push(:releasing(links[0].path))
+        }
+      }
+
       needs = recutter.needs
       root
     }) catch refusal {
@@ -61,6 +72,7 @@ pub fn cut<E>(
         :narrowing(at) => record.narrow(at, fetch)
         :values(group) => record.fetch_values(group, fetch)
         :dissolving(group) => record.dissolve(group, fetch)
+        :releasing(path) => ties.release_around(edit record, pointer.steps_of(path), fetch)
       }
     }
   }
@@ -76,7 +88,7 @@ fn is_final(refusal: Refusal, edit record: Sketch) -> Bool {
     :inseparable(_) | :too_deep => true
     :no_room_for_links(_) => false
     :too_large(path) => {
-      steps = pointer.parse(path) catch _ { panic("it was made from steps") }
+      steps = pointer.steps_of(path)
       record.groups.is_empty()
         or record.parts[survey.trail(edit record, steps)[steps.size].at] is :plain(_)
     }
@@ -89,13 +101,13 @@ fn Recutter.cut(edit self, edit cutter: Cutter, at: Ref, path: Str) -> Draft fai
   stand_in = record.stand_ins.get(at)
   if (stand_in?.group else plan.joining.get(at)) is some(group) { return @slot(group, at) }
   if stand_in is some(link) {
-    return Draft { text: format.item_link(link.piece, link.position) }
+    return Draft { text: format.item_link(link.piece, link.position), marks: [:stand_in(at)] }
   }
 
   if plan.values.get(at) is some(tied) { return cutter.cut(tied, path) }
 
   named = record.groups_around(at)
-  for group in named { @entered[group] = [] }
+  for group in named { @entered[group] = Seen {} }
   rest = @cut_part(edit cutter, at, path)
   var pieces = Map<Label, Id>()
   for group in named {
@@ -113,28 +125,29 @@ fn Recutter.slot(edit self, number: Size, at: Ref) -> Draft {
   text = format.slot(group.label)
 
   // An edit has tied it to something outside its base.
-  edit found = @entered.get(number) else {
+  edit seen = @entered.get(number) else {
     @needs.push(:dissolving(number))
     return Draft { text }
   }
 
-  var position = group.count + found.size
+  seen.slots.push(at)
+  var position = group.count + seen.values.size
   if record.parts[at] is :group_item(_, stored) {
     position = stored
   } else {
     var value = ""
     format.write(edit value, plan.values[at])
-    found.push(value)
+    seen.values.push(value)
   }
 
-  Draft { text, marks: [:stored_slots(group.label, position, 1)] }
+  Draft { text, marks: [:stored_slots(group.label, position, 1), :stand_in(at)] }
 }
 
 // Returns the piece for a group's slots in this value, or none if it has none left.
 fn Recutter.store_group(edit self, edit cutter: Cutter, number: Size, base: Draft) -> Id? {
   record = @record
   group = record.groups[number]
-  found = @entered.swap_remove(number) else panic("its base was entered")
+  seen = @entered.swap_remove(number) else panic("its base was entered")
   var runs = List<Run>()
   for mark in base.marks {
     :stored_slots(label, from, count) = mark else continue
@@ -147,18 +160,35 @@ fn Recutter.store_group(edit self, edit cutter: Cutter, number: Size, base: Draf
   }
 
   if runs.is_empty() { return none }
-  if runs == [Run { from: 0, to: group.count }] { return group.piece }
+  is_same = runs == [Run { from: 0, to: group.count }]
+
+  // With all of its slots in view, it costs nothing more to see if it still needs a piece.
+  if runs.sum(run => run.to - run.from) == seen.slots.size
+      and (not is_same or @are_reunited(cutter, seen.slots)) {
+    @needs.push(:dissolving(number))
+    return group.piece
+  }
+
+  if is_same { return group.piece }
   stored = group.values else {
     @needs.push(:values(number))
     return group.piece
   }
 
-  all = stored.map(value => value[..]) + found.map(value => value[..])
+  all = stored.map(value => value[..]) + seen.values.map(value => value[..])
   id = cutter.add_piece(format.list(runs.flat_map(run => copy all[run.from..run.to])))
 
   // Only its values' paths can say whether it's still one group, and which values to name if so.
   if id is none { @needs.push(:dissolving(number)) }
   id else group.piece
+}
+
+// Whether these stand-ins were stored in different pieces, and are now in one. Their values may
+// then fit there too, and small groups would otherwise keep their pieces for good.
+fn Recutter.are_reunited(self, cutter: Cutter, stand_ins: [Ref]) -> Bool {
+  first = stand_ins[0]
+  stand_ins.any(at => @record.stand_ins[at].home != @record.stand_ins[first].home)
+    and stand_ins.all(at => cutter.homes.get(at) == cutter.homes.get(first))
 }
 
 // Stands for a piece that hasn't been fetched, as far as its link has to describe it.

@@ -67,8 +67,8 @@ pub data SlotGroup {
 }
 
 // What was stored in place of this item of a group's piece: a slot of one of `Sketch.groups`, or
-// else a link.
-pub data StandIn { piece: Id, position: Size, group: Size? }
+// else a link. `home` is the piece that it was stored in.
+pub data StandIn { piece: Id, position: Size, group: Size?, home: Id }
 
 // Says that the slots behind a link stand for these values of one of `Sketch.groups`. Unlike a
 // count, it stays true when slots come and go in front of it.
@@ -168,13 +168,13 @@ fn Sketch.load(edit self, at: Ref, node: Node, edit source: Source) fails ReadEr
     :link(id, slots) => @parts[at] = :link(id, source.spans(slots))
     :item_link(piece, position) => {
       @parts[at] = :group_item(piece, position)
-      @stand_ins[at] = StandIn { piece, position, group: none }
+      @stand_ins[at] = StandIn { piece, position, group: none, home: source.piece }
     }
     :slot(label) => {
       span = source.next(label, 1)
       piece = @groups[span.group].piece
       @parts[at] = :group_item(piece, span.from)
-      @stand_ins[at] = StandIn { piece, position: span.from, group: span.group }
+      @stand_ins[at] = StandIn { piece, position: span.from, group: span.group, home: source.piece }
     }
     :with_groups(groups, inner) => {
       for (label, piece) in groups {

@@ -12,7 +12,7 @@ import ./groups { Groups, Hint, Match }
 import ./piece { Id, ReadError }
 import ./pointer { InvalidPath }
 import ./sketch { Ref, Sketch }
-import ./survey { Holder, Place }
+import ./survey { Holder, Place, Survey }
 
 pub type Ties {
   hints: List<Hint>,
@@ -187,7 +187,7 @@ fn Ties.release_one<E>(
   }
 
   record.release(holder.at, fetch)
-  var steps = pointer.parse(holder.path) catch _ { panic("it was made from steps") }
+  var steps = pointer.steps_of(holder.path)
   last = steps.pop() else return []
   @crossings(edit record, steps, last).filter_map(crossing => {
     inside = survey.look(edit record, Place { ..crossing.place, at: holder.at }, crossing.tails)
@@ -201,6 +201,8 @@ pub data Plan {
   values: Map<Ref, Tree>,
   // The values that belong in one of the sketch's groups, and so aren't for the cutter to place.
   joining: Map<Ref, Size>,
+  // The values of each instance that has only links, and all of them in view.
+  linked: List<List<Holder>>,
 }
 
 // Once the edits have been made, the values in view are all that an instance has, apart from any
@@ -209,7 +211,7 @@ pub data Plan {
 pub fn Ties.plan<E>(self, edit record: Sketch, fetch: fn(Id) -> Text? fails E) -> Plan
     fails E | ReadError {
   loop {
-    found = @in_view(edit record)
+    (found, linked) = @in_view(edit record)
     var values = Map<Ref, Tree>()
     for at in found.flat_map(((_, places)) => places.map(place => place.at))
         + record.fetched_slots() {
@@ -240,23 +242,29 @@ pub fn Ties.plan<E>(self, edit record: Sketch, fetch: fn(Id) -> Text? fails E) -
       for place in places { joining[place.at] = number }
     }
 
-    return Plan { groups: joined, values, joining }
+    return Plan { groups: joined, values, joining, linked }
   }
 }
 
-// Each instance with its values that have been fetched, apart from those that keep their links.
-fn Ties.in_view(self, edit record: Sketch) -> List<(Instance, List<Place>)> {
-  var found = List<(Instance, List<Place>)>()
+// Returns each instance with those of its values that have been fetched and have no link, and then
+// what a plan has as `linked`.
+fn Ties.in_view(self, edit record: Sketch) -> (List<(Instance, List<Place>)>, List<List<Holder>>) {
+  var fetched = List<(Instance, List<Place>)>(), linked = List<List<Holder>>()
   for hint in @hints {
     for base in survey.look(edit record, Place.root(record), [hint.common]).found {
-      places = survey.look(edit record, base, hint.rests).found.filter(place => {
-        record.parts[place.at] is not :group_item(_, _)
-          and (place.holder is none or place.holder?.group is not none)
-      })
+      Survey { found, hidden } = survey.look(edit record, base, hint.rests)
+      links = found.filter_map(place => place.holder).filter(holder => holder.group is none)
+      if not links.is_empty() {
+        if hidden.is_empty() { linked.push(links) }
+        continue
+      }
 
-      if not places.is_empty() { found.push((Instance { hint: hint.position, base }, places)) }
+      places = found.filter(place => record.parts[place.at] is not :group_item(_, _))
+      if not places.is_empty() {
+        fetched.push((Instance { hint: hint.position, base }, places))
+      }
     }
   }
 
-  found
+  (fetched, linked)
 }

@@ -87,6 +87,22 @@ test "small items beside ones that fill a piece end up sharing pieces" {
   expect_little_wear(store, line_paths(220))
 }
 
+test "inseparable values go back to their places once nothing parts them" {
+  row = `{"a":1,"pad":` + filler("p", 550) + `,"in":{"b":2,"c":3,"pad":` + filler("q", 600) + "}}"
+  rows = List.filled_by(30, at => row.replace("1", "{100 + at}").replace("qq", "{10 + at}"))
+  hint: List<Text> = ["/lines/*/a", "/lines/*/in/b", "/lines/*/in/c"]
+  var store = Store(parse(`{"lines":[` + rows.join(",") + "]}"), Rules {
+    limit: 1000,
+    inseparable: [hint[..each(2, 3)]],
+  })
+
+  for at in 0..30 {
+    for path in ["pad", "in/pad"] { _ = store.apply([:remove("/lines/{at}/{path}")]) }
+  }
+
+  expect_little_wear(store, line_paths(30))
+}
+
 fn chained(body: Str) -> Int {
   if not body.starts_with("[0,") { return 0 }
   if body == "[0,1]" or body.starts_with(`[0,{`) { 1 } else { 2 }
