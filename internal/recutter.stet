@@ -61,6 +61,13 @@ pub fn cut<E>(
       needs = recutter.needs
       root
     }) catch refusal {
+      // The measure may find a group smaller in its proper order.
+      if refusal is :inseparable(paths) {
+        objects = ties.out_of_order(edit record, paths)
+        for at in objects { record.narrow(at, fetch) }
+        if not objects.is_empty() { continue }
+      }
+
       if is_final(refusal, edit record) { fail refusal }
       break
     }

@@ -45,6 +45,14 @@ fn is_match(pattern: [Text], steps: [Text]) -> Bool {
     and List.filled_by(steps.size, at => pattern[at] == "*" or pattern[at] == steps[at]).all(b => b)
 }
 
+// How a hint's patterns go on from the value at `steps`.
+fn next_steps(hint: Hint, steps: [Text]) -> List<Text> {
+  hint.rests.filter_map(rest => {
+    pattern = hint.common + rest
+    if is_match(pattern, steps) { pattern.get(steps.size) } else { none }
+  })
+}
+
 // The instances that may tie what's at `step` in the value at `steps` to something outside it.
 pub fn Ties.crossings(self, edit record: Sketch, steps: [Text], step: Str) -> List<Crossing> {
   trail = survey.trail(edit record, steps)
@@ -132,15 +140,8 @@ pub fn Ties.release_shifted<E>(
   trail = survey.trail(edit record, steps)
   var instances = List<Instance>()
   for hint in @hints {
-    names_one = hint.rests.any(rest => {
-      pattern = hint.common + rest
-      is_match(pattern, steps)
-        and pattern.get(steps.size) is some(step)
-        and pointer.index(step) is some(index)
-        and shift.from <= index < shift.to
-    })
-
-    if not names_one { continue }
+    indexes = next_steps(hint, steps).filter_map(step => pointer.index(step))
+    if not indexes.any(index => shift.from <= index < shift.to) { continue }
     depth = min(hint.common.size, steps.size)
     for base in survey.find_all(edit record, trail[depth], [copy hint.common[depth..]], fetch) {
       instances.push(Instance { hint: hint.position, base })
@@ -193,6 +194,25 @@ fn Ties.release_one<E>(
     inside = survey.look(edit record, Place { ..crossing.place, at: holder.at }, crossing.tails)
     if inside.found.is_empty() { none } else { crossing.instance }
   })
+}
+
+// The wide objects whose members a wildcard has put in this list of tied values by name, where a
+// split has them in the record's order.
+pub fn Ties.out_of_order(self, edit record: Sketch, paths: [Text]) -> List<Ref> {
+  var objects = Set<Ref>()
+  for at in 1..paths.size {
+    (one, next) = (pointer.steps_of(paths[at - 1]), pointer.steps_of(paths[at]))
+    var depth = 0
+    while one.get(depth) == next.get(depth) { depth += 1 }
+    parent = survey.trail(edit record, one[..depth])[depth].at
+    if record.parts[parent] is :wide_object(wide)
+        and wide.order is not none
+        and @hints.any(hint => next_steps(hint, one[..depth]).has("*")) {
+      objects.add(parent)
+    }
+  }
+
+  objects.keys()
 }
 
 // What the hints ask of the values that are in view.

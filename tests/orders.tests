@@ -5,6 +5,7 @@ import json { Tree }
 import sha256
 import splitter { Id, ReadError, Refusal, Rules, Split }
 import ../helpers { bodies, order_line, order_lines, order_of, parse, prices, restored }
+import ./stores { Store, replacing }
 
 fn order_rules() -> Rules { Rules { limit: 64_000, inseparable: [prices] } }
 
@@ -141,4 +142,18 @@ test "a stored order in which each price is a link reads back" {
   root = "cc3fa4856d49598ebfe0ef3103bf0eb1764c201e26ba7a011a8b69d61fbb1e2a"
   expect splitter.reassemble(root, id => store.get(id)) == order_of(:list(order_lines(30)))
   expect splitter.read(root, "/lines/29/price", id => store.get(id))?.json() == "129"
+}
+
+test "a stored order in which each price is a link is fetched whole by its first edit alone" {
+  stored = stored_order.trim().split('\n').map(body => body.utf8_lossy())
+  var store = Store {
+    rules: Rules { limit: 500, inseparable: [prices] },
+    bodies: Map.of(stored, body => (splitter.Id(codec.hex(sha256.sha256(body))), body)),
+    root: "cc3fa4856d49598ebfe0ef3103bf0eb1764c201e26ba7a011a8b69d61fbb1e2a",
+    record: order_of(:list(order_lines(30))),
+  }
+
+  _ = store.apply([replacing("/lines/7/price", "5")])
+  expect store.is_right() and store.pieces_for().all(id => not store.bodies[id].contains(",107,"))
+  expect store.apply([replacing("/lines/20/price", "6")]).is_within(5, 5) and store.is_right()
 }

@@ -6,9 +6,11 @@
 import codec
 import json { Tree }
 import sha256
-import splitter { Id, ReadError }
+import splitter { Id, ReadError, Rules }
 import ../helpers { parse }
-import ./records { Spot }
+import ./histories { try_call }
+import ./records { Maker, Spot }
+import ./stores { Store }
 
 const files = embed "stored/"
 
@@ -103,4 +105,31 @@ test "clearing keeps every piece of a stored version, and none of the others" {
   stored = roots.flat_map(((other, _)) => store_of(other).keys()).filter_map(id => Id.of(id))
   expect splitter.unneeded([root], stored, id => store.get(id))
     == Set.of(stored).keys().filter(id => not store.has(id))
+}
+
+fn rules_of(name: Str) -> Rules {
+  match name {
+    "slots-in-lists" => Rules {
+      limit: 500,
+      inseparable: [
+        ["/orders/*/currency", "/orders/*/lines/*/price"],
+        ["/year", "/orders/*/lines/*/tax"],
+        ["/key", "/door/lock"],
+      ],
+    }
+    "slots-in-wide-object" => Rules {
+      limit: 500,
+      inseparable: [["/lines/*/price", "/currency"], ["/lines/*/parts", "/$unit"]],
+    }
+    else => Rules { limit: 400 }
+  }
+}
+
+test "a stored version can be edited" (seed: u64) {
+  set_time_limit(120s)
+  var maker = Maker(seed)
+  (name, root) = roots[maker.rng.below(roots.size)]
+  bodies = Map.of(store_of(name).entry_list(), entry => (Id(entry.key), entry.value))
+  var store = Store { rules: rules_of(name), bodies, root, record: parse(file("{name}.json")) }
+  for _ in 0..4 { try_call(edit store, edit maker) }
 }

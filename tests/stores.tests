@@ -89,7 +89,9 @@ pub fn Store.apply(edit self, changes: [Edit]) -> Cost {
   expect unwritten.size == version.write.size
   for piece in version.write {
     expect @rules.measure(piece.body) <= @rules.limit and not fetched.has(piece.id)
-    expect not unwritten.any(id => piece.body.contains(id))
+
+    // A new value may have a piece in common with a part that wasn't fetched, and is stored.
+    expect not unwritten.any(id => piece.body.contains(id) and not @bodies.has(id))
     expect piece.id == version.root
       or version.write.any(other => other.body.contains(piece.id))
       or @bodies.has(piece.id)

@@ -2,7 +2,7 @@
 
 import json { Tree }
 import splitter { Edit, Refusal, Rules }
-import ../helpers { filler, parse, prices }
+import ../helpers { filler, object_of, parse, prices }
 import ./costs { line, lines, order }
 import ./hints { are_together_in, ties }
 import ./stores { Cost, Store, adding, replacing }
@@ -144,4 +144,20 @@ test "a value behind a wildcard is searched for only once" {
   expect store.apply([replacing("/currency", "1")]).written == 3
   expect store.apply([replacing("/currency", "2")]) == Cost { fetched: 2, written: 2 }
   expect keeps_hints(store)
+}
+
+test "a refusal names a wide object's values in the record's order, as a split's does" {
+  var store = Store(parse(object_of(List.filled_by(200, at => "n{at * 7 % 200}"))), Rules {
+    limit: 1000,
+    inseparable: [["/n0", "/*"]],
+  })
+
+  change = adding("/a", filler("x", 500))
+  record = stores.edited(store.record, change) else panic("it applies")
+  _ = splitter.split(record, store.rules) catch Refusal.inseparable(paths) {
+    expect store.apply([change]) fails Refusal.inseparable(named) and named == paths
+    return
+  }
+
+  panic("a split is refused")
 }

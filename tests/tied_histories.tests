@@ -1,0 +1,70 @@
+// Series of generated edits to records whose hints overlap, nest and name positions, and whose
+// groups are spread over many pieces. Hints that are drawn for any record seldom do that.
+
+import json { Tree }
+import splitter { Rules }
+import ./histories { try_call }
+import ./promises { Measure, size_by }
+import ./records { Maker }
+import ./stores { Store }
+
+// The names are those that generated edits add.
+const menu: List<List<Text>> = [
+  ["/a", "/0/*/a"],
+  ["/a", "/0/*/c/*/a"],
+  ["/c", "/0/*/$b"],
+  ["/0/*/a", "/0/*/$b"],
+  ["/0/*/a", "/0/*/c/*/a"],
+  ["/0/*/$b", "/0/*/c/*/$b"],
+  ["/0/*/c/*/a", "/0/*/c/*/$b"],
+  ["/0/*/c/0", "/0/*/c/2/a"],
+  ["/0/0/a", "/0/2/$b"],
+  ["/0/1/c/*/a", "/0/1/a"],
+  ["/0/1/c/1", "/zz/*/a"],
+  ["/0/3/a", "/c"],
+  ["/zz/*/$b", "/a"],
+  ["/zz/*/$b", "/0/*/c/*/zz"],
+  ["/zz/*"],
+  ["/0/*/a/*", "/c/0"],
+  ["/0/1/c"],
+]
+
+fn Maker.row(edit self, padding: Size) -> Tree {
+  var row = json.from_members([])
+  for name in ["a", "$b"] {
+    if @rng.below(5) > 0 { _ = row.put(name, @value(@rng.below(20))) }
+  }
+
+  _ = row.put("pad", :text("p".repeat(@rng.below(padding))))
+  row
+}
+
+fn Maker.ledger(edit self) -> Tree {
+  var ledger = @row(300)
+  _ = ledger.put("c", @value(@rng.below(20)))
+  _ = ledger.put("0", :list(List.filled_by(@rng.below(8), _ => {
+    var row = @row(250)
+    _ = row.put("c", :list(List.filled_by(@rng.below(6), _ => @row(250))))
+    row
+  })))
+
+  var wide = json.from_members([])
+  for at in 0..@rng.below(16) { _ = wide.put("n{at * 7 % 16}", @row(60)) }
+  _ = ledger.put("zz", wide)
+  ledger
+}
+
+type Limit = Int where 250 <= it <= 900
+
+test "edits under overlapping hints keep every promise" (
+  seed: u64,
+  limit: Limit,
+  measure: Measure,
+) {
+  set_time_limit(120s)
+  var maker = Maker(seed)
+  inseparable = List.filled_by(1 + maker.rng.below(4), _ => menu[maker.rng.below(menu.size)])
+  rules = Rules { limit, measure: size_by(_, measure), inseparable }
+  var store = Store(maker.ledger(), rules) catch _ { return }
+  for _ in 0..12 { try_call(edit store, edit maker) }
+}
