@@ -3,8 +3,10 @@
 import json
 import splitter { Id, ReadError, Rules }
 import ../helpers { numbers, split_json }
+import ./costs { lines }
 import ./hints { hints_for }
 import ./records { Maker }
+import ./stores { Store }
 
 type Limit = Int where 300 <= it <= 1500
 
@@ -56,4 +58,20 @@ test "clearing fails if any needed piece is missing or damaged, or the store fai
       cut.body(id)
     }) fails Offline {}
   }
+}
+
+test "clearing after an edit keeps the pieces that a removed value shared with another" {
+  record = json.from_members([("a", lines(3000)), ("b", lines(3000))])
+  var store = Store(record, Rules { limit: 4000 })
+  old_root = store.root
+  _ = store.apply([:remove("/a")])
+  stored = store.bodies.keys()
+  expect splitter.unneeded([old_root, store.root], stored, id => store.bodies.get(id)).is_empty()
+  expect splitter.unneeded([], stored, id => store.bodies.get(id)) == stored
+
+  listed = splitter.unneeded([store.root], stored, id => store.bodies.get(id))
+  expect listed.has(old_root)
+  for id in listed { _ = store.bodies.swap_remove(id) }
+  expect store.read() == json.from_members([("b", lines(3000))])
+  expect store.pieces_for().sorted() == store.bodies.keys().sorted()
 }

@@ -1,0 +1,235 @@
+// Edits stored records of several megabytes, and counts what each call fetches and writes. Pass a
+// number to multiply the size of the long calls at the end, which is how to time them.
+
+import json { Tree }
+import splitter { Edit, Id, ReadError, Refusal, Rules }
+
+data Broken { what: Text }
+
+fn check(is_right: Bool, what: Str) {
+  if not is_right { fail Broken { what } }
+}
+
+fn line(number: Int) -> Tree {
+  json.from_members([
+    ("sku", :text("S{number}")),
+    ("price", json.from_int(10 + number % 90)),
+    ("note", :text("line {number} of the order for the north depot")),
+  ])
+}
+
+fn lines(count: Size) -> List<Tree> { List.filled_by(count, number => line(number)) }
+
+fn order(take items: List<Tree>) -> Tree {
+  json.from_members([
+    ("status", :text("open")),
+    ("currency", :text("EUR")),
+    ("lines", :list(items)),
+  ])
+}
+
+data Version { rules: Rules, root: Id, bodies: Map<Id, Text> }
+
+fn Version.new(record: Tree, take rules: Rules) -> Version {
+  cut = splitter.split(record, rules)
+  Version {
+    rules,
+    root: cut.root,
+    bodies: Map.of(cut.pieces.values(), piece => (piece.id, piece.body)),
+  }
+}
+
+// Returns the new version, with the old one's pieces still in its store.
+fn Version.edited(
+  self,
+  name: Str,
+  changes: [Edit],
+  most_fetched: Int,
+  most_written: Int,
+) -> Version {
+  var fetched = 0
+  start = Clock.monotonic()
+  next = splitter.apply(@root, changes, @rules, id => {
+    fetched += 1
+    @bodies.get(id)
+  })
+
+  Console.print(
+    "{name}: {fetched} fetched, {next.write.size} written, {(Clock.monotonic() - start).ms()} ms"
+  )
+  check(fetched <= most_fetched and next.write.size <= most_written, "{name} cost too much")
+  check(next.write.all(piece => piece.body.size <= @rules.limit), "{name} made too large a piece")
+  var version = Version { ..self, root: next.root }
+  for piece in next.write { version.bodies[piece.id] = piece.body }
+  version
+}
+
+fn Version.expect_record(self, record: Tree) {
+  check(splitter.reassemble(@root, id => @bodies.get(id)) == record, "it didn't read back")
+}
+
+fn Version.pieces_for(self, path: Str) -> List<Id> {
+  splitter.pieces_for(@root, path, id => @bodies.get(id))
+}
+
+// One edit to an order's lines, and the same edit by hand.
+type LineEdit = price(Size) | insert(Size, Int) | append(Int) | remove(Size)
+
+fn Version.edit_lines(
+  self,
+  before: [Tree],
+  change: LineEdit,
+  fetches: Int,
+  writes: Int,
+) -> Version {
+  var items = copy before
+  stored_change: Edit = match change {
+    :price(at) => {
+      _ = items[at].put("price", json.from_int(5))
+      :replace("/lines/{at}/price", json.from_int(5))
+    }
+    :insert(at, number) => {
+      items.insert(at, line(number))
+      :add("/lines/{at}", line(number))
+    }
+    :append(number) => {
+      items.push(line(number))
+      :add("/lines/-", line(number))
+    }
+    :remove(at) => {
+      _ = items.remove(at)
+      :remove("/lines/{at}")
+    }
+  }
+
+  next = @edited("{change}", [stored_change], fetches, writes)
+  next.expect_record(order(items))
+  next
+}
+
+fn try_long_order(inseparable: List<List<Text>>) {
+  items = lines(100_000)
+  stored = Version(order(items), Rules { limit: 64_000, inseparable })
+  check(stored.bodies.size == 171, "the order has 171 pieces")
+
+  var paid = order(items), empty = order([])
+  _ = paid.put("status", :text("paid"))
+  _ = empty.remove("lines")
+  pay: List<Edit> = [:replace("/status", :text("paid"))]
+  stored.edited("status", pay, 3, 3).expect_record(paid)
+  stored.edited("no lines", [:remove("/lines")], 3, 3).expect_record(empty)
+  for change in [LineEdit.price(50_000), :append(100_000), :insert(0, 100_000), :remove(50_000)] {
+    _ = stored.edit_lines(items, change, 8, 6)
+  }
+
+  lost = stored.pieces_for("/lines/50000").last() else panic("it has a root")
+  for error in [ReadError.missing(lost), :mismatched(lost)] {
+    var damaged = copy stored, failures = List<ReadError>()
+    if error is :missing(_) {
+      _ = damaged.bodies.swap_remove(lost)
+    } else {
+      damaged.bodies[lost] = "[]"
+    }
+
+    _ = damaged.edit_lines(items, :price(50_000), 8, 6) catch ReadError(e) { failures.push(e) }
+    _ = splitter.unneeded(
+      [damaged.root],
+      damaged.bodies.keys(),
+      id => damaged.bodies.get(id),
+    ) catch e {
+      failures.push(e)
+    }
+
+    check(failures == [error, error], "the damage wasn't reported")
+    _ = damaged.edited("status beside damage", pay, 3, 3)
+  }
+}
+
+// Returns the piece that has the currency and every price.
+fn Version.prices(self) -> Text {
+  record = splitter.reassemble(@root, id => @bodies.get(id))
+  values: List<Text> = [record.at("currency").json()]
+    + (record.list_at("lines") else []).map(item => item.at("price").json())
+  body = "[{values.join(",")}]"
+  check(@pieces_for("/currency").any(id => @bodies[id] == body), "the prices were parted")
+  body
+}
+
+fn try_tied_prices() {
+  items = lines(21_330)
+  rules = Rules { limit: 64_000, inseparable: [["/currency", "/lines/*/price"]] }
+  stored = Version(order(items), rules)
+  check(stored.bodies.size == 42, "the order has 42 pieces")
+
+  var in_dollars = order(items)
+  _ = in_dollars.put("currency", :text("USD"))
+  changed = stored.edited("currency", [:replace("/currency", :text("USD"))], 10, 8)
+  changed.expect_record(in_dollars)
+  _ = changed.prices()
+  for change in [LineEdit.price(10_000), :remove(10_000)] {
+    _ = stored.edit_lines(items, change, 10, 8).prices()
+  }
+
+  full = stored.edit_lines(items, :append(21_330), 10, 8)
+  check(full.prices().size == 64_000, "the prices fill their piece")
+
+  two_more: List<Edit> = [:add("/lines/-", line(21_330)), :add("/lines/-", line(21_331))]
+  var is_refused = false
+  _ = stored.edited("two more", two_more, 42, 42) catch Refusal.inseparable(_) { is_refused = true }
+  check(is_refused, "the prices outgrew their piece")
+  accepted = stored.edited("two more, one less", two_more + [Edit.remove("/lines/0")], 10, 8)
+  accepted.expect_record(order(copy lines(21_332)[1..]))
+  _ = accepted.prices()
+}
+
+fn try_users() {
+  names = List.filled_by(30_000, at => "u{at}")
+  users = json.from_members(List.filled_by(names.size, at => (names[at][..], line(at))))
+  record = json.from_members([("users", users)])
+  stored = Version(record, Rules { limit: 64_000 })
+  check(stored.bodies.size == 64, "the users have 64 pieces")
+
+  var repriced = copy record, longer = copy record, shorter = copy record
+  _ = repriced.put_at(["users", "u7", "price"], json.from_int(5))
+  _ = longer.put_at(["users", "a"], json.from_int(1))
+  _ = shorter.remove_at(["users", "u7"])
+  stored.edited("a price", [:replace("/users/u7/price", json.from_int(5))], 6, 6)
+    .expect_record(repriced)
+  stored.edited("a new user", [:add("/users/a", json.from_int(1))], 16, 8).expect_record(longer)
+  removed = stored.edited("a user less", [:remove("/users/u7")], 16, 8)
+  removed.expect_record(shorter)
+  for id in removed.pieces_for("") {
+    check(not [`"u7"`, `"S7"`].any(text => removed.bodies[id].contains(text)), "u7 lingers")
+  }
+}
+
+// Calls with very many edits, or a very large one, which mustn't take quadratic time.
+fn try_long_calls(count: Size) {
+  any_number = Int.max_value()
+  rules = Rules { limit: 400_000, inseparable: [["/lines/*/sku", "/lines/*/price"]] }
+  empty = Version(order([]), rules)
+  whole = order(lines(count))
+  empty.edited("one large value", [:add("/lines", :list(lines(count)))], 1, any_number)
+    .expect_record(whole)
+
+  prepends = List.filled_by(count, at => Edit.add("/lines/0", line(count - 1 - at)))
+  stored = empty.edited("{count} lines", prepends, 1, any_number)
+  stored.expect_record(whole)
+  removals = List.filled_by(count, at => Edit.remove("/lines/{(count - 1 - at) / 2}"))
+  stored.edited("{count} removals", removals, any_number, 1).expect_record(order([]))
+
+  names = List.filled_by(count, at => "n{at * 7919 % count}")
+  numbered = json.from_members(names.sorted().map(name => (name[..], json.from_int(0))))
+  moves = names.flat_map(name => [Edit.remove("/{name}"), :add("/{name}", :null)])
+  Version(numbered, Rules { limit: 400_000 })
+    .edited("{count} names moved", moves, any_number, any_number)
+    .expect_record(json.from_members(names.map(name => (name[..], Tree.null))))
+}
+
+fn main() {
+  try_long_order([])
+  try_long_order([["/lines/*/sku", "/lines/*/price"]])
+  try_tied_prices()
+  try_users()
+  try_long_calls(100_000 * (Env.args().first()?.to_int() else 1))
+}
