@@ -1,6 +1,8 @@
 // A stored version, as far as it has been opened. A piece is fetched when a path first leads into
 // it, and until then it's only a link. What has been opened can be changed in place.
 
+part sketch_changes, sketch_lookups
+
 import json { Tree }
 import ./format { Label, Node, Range, SlotCounts }
 import ./piece { Id, ReadError }
@@ -298,371 +300,5 @@ pub fn Sketch.take_apart(edit self, at: Ref) {
       @parts[at] = :object(refs)
     }
     else => panic("it's a list or an object")
-  }
-}
-
-// Says where to look among a list's items or a wide object's members.
-pub type Key = index(Size) | name(Text)
-
-// The stretch where a key belongs, which is closed or has items, and those that it lies in.
-data Spot { around: List<StretchRef>, stretch: StretchRef, index: Size, before: Size }
-
-// Goes as far as it can without fetching. An index past the end belongs at the end.
-fn Sketch.spot(self, top: StretchRef, key: Key) -> Spot {
-  var spot = Spot { around: [], stretch: top, index: 0, before: 0 }
-  while @stretches[spot.stretch].contents is :opened(inner, _) {
-    spot.around.push(spot.stretch)
-    spot.stretch = inner[0]
-    for next in inner[1..] {
-      end = spot.before + @stretches[spot.stretch].count
-      is_before = match key {
-        :index(index) => index < end
-        :name(name) => name < (@stretches[next].from else panic("members have a from"))
-      }
-
-      if is_before { break }
-      spot.before = end
-      spot.stretch = next
-    }
-  }
-
-  if @stretches[spot.stretch].contents is :items(items) {
-    spot.index = match key {
-      :index(index) => index - spot.before
-      :name(name) => items.partition_point(item => item.name < name)
-    }
-  }
-
-  spot
-}
-
-// Takes one step without fetching.
-pub fn Sketch.look(edit self, at: Ref, step: Str) -> Lookup {
-  @take_apart(at)
-  match @parts[at] {
-    :plain(_) | :long_text(_) | :vacant => :absent
-    :link(_, _) | :group_item(_, _) => :hidden(:value(at))
-    :object(members) => :found(members.get(step) else return :absent)
-    :list(top) => if pointer.index(step) is some(index) and index < @stretches[top].count {
-      @look_up(top, :index(index))
-    } else {
-      :absent
-    }
-    :wide_object(wide) => @look_up(wide.top, :name(step))
-  }
-}
-
-fn Sketch.look_up(self, top: StretchRef, key: Key) -> Lookup {
-  spot = @spot(top, key)
-  :items(items) = @stretches[spot.stretch].contents else return :hidden(:stretch(spot.stretch))
-  item = items.get(spot.index) else return :absent
-  if key is :name(name) and item.name != name { :absent } else { :found(item.value) }
-}
-
-// Takes one step, and opens only the pieces that lie on the way. The child itself stays closed.
-// allow(may-not-terminate): each pass opens a piece, and an id fixes all that's behind it.
-pub fn Sketch.child<E>(edit self, at: Ref, step: Str, fetch: fn(Id) -> Text? fails E) -> Ref?
-    fails E | ReadError {
-  loop {
-    match @look(at, step) {
-      :found(child) => return child
-      :absent => return none
-      :hidden(hidden) => @open(hidden, fetch)
-    }
-  }
-}
-
-// The items or members that are in view, each named by its step, and what hides the others. A wide
-// object's members are sorted.
-pub data Children { shown: List<Item> = [], hidden: List<Hidden> = [] }
-
-pub fn Sketch.children(self, at: Ref) -> Children {
-  var children = Children {}
-  match @parts[at] {
-    :plain(_) | :long_text(_) | :vacant => {}
-    :link(_, _) | :group_item(_, _) => children.hidden.push(:value(at))
-    :object(members) => children.shown = members.map((name, value) => Item { name, value })
-    :list(top) => @gather(top, edit children)
-    :wide_object(wide) => @gather(wide.top, edit children)
-  }
-
-  children
-}
-
-fn Sketch.gather(self, top: StretchRef, edit children: Children) {
-  var waiting: List<StretchRef> = [top], position = 0
-  while waiting.pop() is some(at) {
-    stretch = @stretches[at]
-    match stretch.contents {
-      :opened(inner, _) => {
-        waiting.append(inner.reversed())
-        continue
-      }
-      :closed(_, _) => children.hidden.push(:stretch(at))
-      :items(items) => for index, item in items {
-        name = if stretch.from is none { "{position + index}" } else { item.name }
-        children.shown.push(Item { name, value: item.value })
-      }
-    }
-
-    position += stretch.count
-  }
-}
-
-// Opens whatever hides a value's items or members, and returns them all.
-// allow(may-not-terminate): each pass opens a piece, and an id fixes all that's behind it.
-pub fn Sketch.all_children<E>(edit self, at: Ref, fetch: fn(Id) -> Text? fails E) -> List<Item>
-    fails E | ReadError {
-  loop {
-    Children { shown, hidden } = @children(at)
-    if hidden.is_empty() { return shown }
-    for one in hidden { @open(one, fetch) }
-  }
-}
-
-// Makes a wide object an ordinary one, which takes all of its ranges and its list of names.
-pub fn Sketch.narrow<E>(edit self, at: Ref, fetch: fn(Id) -> Text? fails E) fails E | ReadError {
-  :wide_object(wide) = copy @parts[at] else return
-  sorted = Map.of(@all_children(at, fetch), item => (item.name, item.value))
-  var names = sorted.keys()
-  if wide.order is some(order) {
-    names = reader.names_of(@reader.value_of(order, fetch), names)
-  }
-
-  members = Map.of(names, name => (name, sorted.get(name) else fail ReadError.malformed))
-  if members.size != sorted.size { fail ReadError.malformed }
-  @parts[at] = :object(members)
-}
-
-// Returns a whole value, and fetches whatever that takes.
-pub fn Sketch.value_of<E>(edit self, at: Ref, fetch: fn(Id) -> Text? fails E) -> Tree
-    fails E | ReadError {
-  items = @all_children(at, fetch)
-  @narrow(at, fetch)
-  match copy @parts[at] {
-    :plain(value) => value
-    :long_text(node) => @reader.value_of(node, fetch)
-    :list(_) => :list(items.map(item => @value_of(item.value, fetch)))
-    :object(members) =>
-      json.from_members(members.map((name, value) => (name[..], @value_of(value, fetch))))
-    :wide_object(_) | :link(_, _) | :group_item(_, _) => panic("it was opened and narrowed")
-    :vacant => panic("no edit is under way")
-  }
-}
-
-// Opens a value far enough to see what kind it is.
-// allow(may-not-terminate): each pass opens a piece, and an id fixes all that's behind it.
-pub fn Sketch.enter<E>(edit self, at: Ref, fetch: fn(Id) -> Text? fails E) fails E | ReadError {
-  while @parts[at] is :link(_, _) | :group_item(_, _) { @open(:value(at), fetch) }
-  @take_apart(at)
-}
-
-// Returns none unless this is a list that has been entered.
-pub fn Sketch.length(self, at: Ref) -> Size? {
-  :list(top) = @parts[at] else return none
-  @stretches[top].count
-}
-
-pub fn Sketch.set(edit self, at: Ref, take value: Tree) { @parts[at] = :plain(value) }
-
-// Takes a value out of the record, and returns where it is now. Its place is left vacant.
-pub fn Sketch.detach(edit self, at: Ref) -> Ref {
-  detached = @add(replace(edit @parts[at], :vacant))
-  if @stand_ins.swap_remove(at) is some(stand_in) { @stand_ins[detached] = stand_in }
-  _ = @groups_by_base.swap_remove(at)
-  detached
-}
-
-// Brings a value back from its group's piece to its own place.
-pub fn Sketch.release<E>(edit self, at: Ref, fetch: fn(Id) -> Text? fails E) fails E | ReadError {
-  @open(:value(at), fetch)
-  _ = @stand_ins.swap_remove(at)
-}
-
-// The groups with slots that are named around this value.
-pub fn Sketch.groups_around(self, at: Ref) -> List<Size> {
-  (@groups_by_base.get(at) else return []).filter(group => not @groups[group].is_dissolved)
-}
-
-// The values that have been fetched from a group's piece, and still have their slots.
-pub fn Sketch.fetched_slots(self) -> List<Ref> {
-  @stand_ins.filter_map((at, stand_in) => {
-    if stand_in.group is none or @parts[at] is :group_item(_, _) { none } else { at }
-  })
-}
-
-// Releases all of a group's values, and fetches the pieces that have their slots.
-// allow(may-not-terminate): each pass opens a piece, or goes further into the record.
-pub fn Sketch.dissolve<E>(edit self, group: Size, fetch: fn(Id) -> Text? fails E)
-    fails E | ReadError {
-  if replace(edit @groups[group].is_dissolved, true) { return }
-  var waiting: List<Ref> = [@groups[group].base]
-  while waiting.pop() is some(at) {
-    if @stand_ins.get(at)?.group == group { @release(at, fetch) }
-    Children { shown, hidden } = @children(at)
-    with_slots = hidden.filter(one => @spans_behind(one).any(span => span.group == group))
-    for one in with_slots { @open(one, fetch) }
-    waiting.append(if with_slots.is_empty() { shown.map(child => child.value) } else { [at] })
-  }
-}
-
-fn Sketch.spans_behind(self, hidden: Hidden) -> List<Span> {
-  match hidden {
-    :value(at) if @parts[at] is :link(_, spans) => spans
-    :stretch(at) if @stretches[at].contents is :closed(_, spans) => spans
-    else => []
-  }
-}
-
-pub fn Sketch.fetch_values<E>(edit self, group: Size, fetch: fn(Id) -> Text? fails E)
-    fails E | ReadError {
-  :list(values) = @reader.open(@groups[group].piece, fetch).value else fail ReadError.malformed
-  if values.size != @groups[group].count { fail ReadError.malformed }
-  @groups[group].values = values.map(value => format.encode(value))
-}
-
-// Returns the spot for a key, once it has items.
-// allow(may-not-terminate): each pass opens a piece, and an id fixes all that's behind it.
-fn Sketch.open_spot<E>(edit self, top: StretchRef, key: Key, fetch: fn(Id) -> Text? fails E) -> Spot
-    fails E | ReadError {
-  loop {
-    spot = @spot(top, key)
-    if @stretches[spot.stretch].contents is :items(_) { return spot }
-    @open(:stretch(spot.stretch), fetch)
-  }
-}
-
-// Stands in for an item that's about to be replaced or removed, if it has a range to itself. Such
-// an item may be large, so this saves fetching it.
-// allow(may-not-terminate): each pass opens a piece, and an id fixes all that's behind it.
-pub fn Sketch.forget_lone_item<E>(edit self, list: Ref, index: Size, fetch: fn(Id) -> Text? fails E)
-    fails E | ReadError {
-  :list(top) = copy @parts[list] else panic("only a list has items")
-  loop {
-    at = @spot(top, :index(index)).stretch
-    if @stretches[at].contents is :items(_) { return }
-    if @stretches[at].count == 1 {
-      inner = @add_items([Item { name: "", value: @add(:plain(:null)) }], none)
-      @stretches[at].contents = :opened(inner, json.max_size)
-      return
-    }
-
-    @open(:stretch(at), fetch)
-  }
-}
-
-// Makes room for an item at this index, or for a member with this new name, and returns its place.
-pub fn Sketch.insert<E>(edit self, parent: Ref, key: Key, fetch: fn(Id) -> Text? fails E) -> Ref
-    fails E | ReadError {
-  item = Item { name: if key is :name(name) { name } else { "" }, value: @add(:vacant) }
-  if @top_of(parent) is some(top) {
-    spot = @open_spot(top, key, fetch)
-    @change_items(spot, items => items.insert(spot.index, item))
-  }
-
-  if edit @parts[parent] is :object(members) { members[item.name] = item.value }
-  if edit @parts[parent] is :wide_object(wide) {
-    wide.added[item.name] = item.value
-    @renamed.add(parent)
-  }
-
-  item.value
-}
-
-// Takes out an item or a member that has been found.
-pub fn Sketch.remove(edit self, parent: Ref, key: Key) fails ReadError {
-  if @top_of(parent) is some(top) {
-    spot = @spot(top, key)
-    @change_items(spot, items => _ = items.remove(spot.index))
-  }
-
-  :name(name) = key else return
-  @renamed.add(parent)
-  if edit @parts[parent] is :object(members) { _ = members.swap_remove(name) }
-  if edit @parts[parent] is :wide_object(wide) and wide.added.swap_remove(name) is none {
-    wide.removed.add(name)
-  }
-}
-
-fn Sketch.top_of(self, at: Ref) -> StretchRef? {
-  match @parts[at] {
-    :list(top) => top
-    :wide_object(wide) => wide.top
-    else => none
-  }
-}
-
-// Puts an ordinary object's members back in order.
-pub fn Sketch.sort_members(edit self, at: Ref) {
-  :object(members) = edit @parts[at] else return
-  members = Map.of(
-    members.entry_list().sorted_by(member => member.value),
-    member => (member.key, member.value),
-  )
-}
-
-pub fn Sketch.set_order(edit self, at: Ref, take order: Node?) {
-  :wide_object(wide) = edit @parts[at] else panic("only a wide object has a list of names")
-  wide.order = order
-  wide.has_new_order = true
-}
-
-// Returns the value of a node that has no slots.
-pub fn Sketch.read<E>(edit self, node: Node, fetch: fn(Id) -> Text? fails E) -> Tree
-    fails E | ReadError {
-  @reader.value_of(node, fetch)
-}
-
-// How many of a wide object's names sort before this one.
-pub fn Sketch.rank_of<E>(
-  edit self,
-  top: StretchRef,
-  name: Str,
-  fetch: fn(Id) -> Text? fails E,
-) -> Int fails E | ReadError {
-  spot = @open_spot(top, :name(name), fetch)
-  spot.before + spot.index
-}
-
-// The name that has this rank, if a wide object has that many.
-pub fn Sketch.name_at<E>(
-  edit self,
-  top: StretchRef,
-  rank: Int,
-  fetch: fn(Id) -> Text? fails E,
-) -> Text? fails E | ReadError {
-  if not (0 <= rank < @stretches[top].count) { return none }
-  spot = @open_spot(top, :index(rank), fetch)
-  :items(items) = @stretches[spot.stretch].contents else panic("the spot is open")
-  items[spot.index].name
-}
-
-fn Sketch.change_items(edit self, spot: Spot, change: fn(edit List<Item>)) fails ReadError {
-  edit stretch = @stretches[spot.stretch]
-  :items(items) = edit stretch.contents else panic("the spot is open")
-  change(edit items)
-  growth = items.size - stretch.count
-  stretch.count = items.size
-  if items.size > 2 * most_items {
-    chunks = @add_items(copy items, copy stretch.from)
-    :opened(inner, _) =
-      edit @stretches[spot.around[spot.around.size - 1]].contents else panic("it was found there")
-    at = inner.find(spot.stretch) else panic("it was found there")
-    inner = inner[..at] + chunks + inner[at + 1..]
-  }
-
-  for at in spot.around {
-    @stretches[at].count = Size.of(@stretches[at].count + growth) else fail :malformed
-  }
-}
-
-// Whether what's in view has at most this many levels of lists and objects. The rest is as deep as
-// it was when it was stored.
-pub fn Sketch.nests_within(self, at: Ref, levels: Int) -> Bool {
-  match @parts[at] {
-    :plain(value) => rules.nests_within(value, levels)
-    :object(_) | :list(_) | :wide_object(_) =>
-      levels > 0 and @children(at).shown.all(item => @nests_within(item.value, levels - 1))
-    :long_text(_) | :link(_, _) | :group_item(_, _) | :vacant => true
   }
 }

@@ -48,7 +48,7 @@ fn is_match(pattern: [Text], steps: [Text]) -> Bool {
 // How a hint's patterns go on from the value at `steps`.
 fn next_steps(hint: Hint, steps: [Text]) -> List<Text> {
   hint.rests.filter_map(rest => {
-    pattern = hint.common + rest
+    pattern = (copy hint.common) + rest
     if is_match(pattern, steps) { pattern.get(steps.size) } else { none }
   })
 }
