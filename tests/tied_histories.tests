@@ -3,7 +3,7 @@
 
 import json { Tree }
 import splitter { Rules }
-import ./histories { try_call }
+import ./histories { edit_for, try_call }
 import ./promises { Measure, size_by }
 import ./records { Maker }
 import ./stores { Store }
@@ -28,6 +28,10 @@ const menu: List<List<Text>> = [
   ["/0/*/a/*", "/c/0"],
   ["/0/1/c"],
 ]
+
+fn Maker.hints(edit self) -> List<List<Text>> {
+  List.filled_by(1 + @rng.below(4), _ => menu[@rng.below(menu.size)])
+}
 
 fn Maker.row(edit self, padding: Size) -> Tree {
   var row = json.from_members([])
@@ -63,8 +67,30 @@ test "edits under overlapping hints keep every promise" (
 ) {
   set_time_limit(120s)
   var maker = Maker(seed)
-  inseparable = List.filled_by(1 + maker.rng.below(4), _ => menu[maker.rng.below(menu.size)])
+  inseparable = maker.hints()
   rules = Rules { limit, measure: size_by(_, measure), inseparable }
   var store = Store(maker.ledger(), rules) catch _ { return }
   for _ in 0..12 { try_call(edit store, edit maker) }
+}
+
+// An edit has to be given the version's own rules, but the likeliest slips do the record no harm.
+// Another hint in the same position may, since its slots can be taken for the old one's.
+test "an edited version still reads back if hints are left out, or added at the end" (
+  seed: u64,
+  limit: Limit,
+) {
+  set_time_limit(120s)
+  var maker = Maker(seed)
+  (own, more) = (maker.hints(), maker.hints())
+  var store = Store(maker.ledger(), Rules { limit, inseparable: own }) catch _ { return }
+  for _ in 0..6 {
+    change = edit_for(store.record, store.rules.inseparable, edit maker)
+    store.rules.inseparable = copy (own + more).first_items(maker.rng.below(9))
+    _ = store.apply([change]) catch e {
+      if e is splitter.Refusal(_) | splitter.InvalidEdit(_) { continue }
+      fail e
+    }
+
+    expect store.is_right()
+  }
 }
