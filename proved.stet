@@ -5,7 +5,7 @@
 import ./internal/format
 import ./internal/piece
 import ./internal/shelf { Shelf }
-import ./splitter { Id, InvalidPath, ReadError }
+import ./splitter { Edit, Id, InvalidEdit, InvalidPath, ReadError, Refusal, Rules }
 
 pub data Offline {}
 
@@ -30,6 +30,15 @@ export fn read(root: Id, reading: Reading) fails Offline | ReadError | InvalidPa
     :pieces_for(path) => _ = splitter.pieces_for(root, path, id => Store.get(id))
     :unneeded(stored) => _ = splitter.unneeded([root], stored, id => Store.get(id))
   }
+}
+
+export fn apply(root: Id, changes: [Edit], limit: Int, hints: [List<Text>])
+    fails Offline | ReadError | InvalidEdit | Refusal | InvalidPath {
+  claim before format.decode(opened) {
+    last Store.get(id) returned stored and id == opened.id and stored == opened.body
+  }
+
+  _ = splitter.apply(root, changes, Rules { limit, inseparable: hints }, id => Store.get(id))
 }
 
 export fn open(edit shelf: Shelf, id: Id) fails Offline | ReadError {

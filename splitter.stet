@@ -161,6 +161,16 @@ pub fn apply<E>(
   fetch: fn(Id) -> Text? fails E,
   stored: [Id] = [],
 ) -> Edited fails E | ReadError | InvalidEdit | Refusal | InvalidPath {
+  claim if succeeds {
+    every piece in result.write { rules.measure(piece.body) <= rules.limit }
+  }
+
+  claim if succeeds {
+    every piece in result.write { not stored.has(piece.id) }
+  }
+
+  claim if changes.is_empty() { succeeds and result.root == root and result.write.is_empty() }
+
   if changes.is_empty() { return Edited { root, write: [] } }
   var record = Sketch(root), tied = Ties(rules.inseparable)
   for position, change in changes { edits.apply(edit record, edit tied, change, position, fetch) }

@@ -52,6 +52,10 @@ fn Entry.salt(self) -> u64 {
 
 // Returns the root's id, and all of the pieces.
 pub fn cut_record(record: Tree, groups: Groups, rules: Rules) -> (Id, Pile) fails Refusal {
+  claim if succeeds {
+    every _, piece in result.1.pieces { rules.measure(piece.body) <= rules.limit }
+  }
+
   cut_by(groups, rules, is_edit: false, cutter => cutter.cut(record, ""))
 }
 
@@ -68,6 +72,10 @@ pub fn cut_by(
   is_edit: Bool,
   cut_root: fn(edit Cutter) -> Draft fails Refusal,
 ) -> (Id, Pile) fails Refusal {
+  claim if succeeds {
+    every _, piece in result.1.pieces { rules.measure(piece.body) <= rules.limit }
+  }
+
   var apart = Set<Size>(), may_use_slots = true
   loop {
     var cutter = Cutter { pile: Pile(rules), groups }

@@ -25,6 +25,8 @@ pub fn from_roots<E>(roots: [Id], fetch: fn(Id) -> Text? fails E) -> Links fails
     is_closed(result) and every root in roots { result.has(root) }
   }
 
+  claim every piece.verify(_, _) failed error { fails ReadError(error) } except [fetch]
+
   var links = Links(), waiting = copy roots
   while waiting.pop() is some(id) {
     invariant every root in roots { links.has(root) or waiting.has(root) }
@@ -45,6 +47,7 @@ pub fn from_roots<E>(roots: [Id], fetch: fn(Id) -> Text? fails E) -> Links fails
 // Each piece gets a new shelf, so that only its links stay in memory.
 fn targets_of<E>(id: Id, fetch: fn(Id) -> Text? fails E) -> List<Id> fails E | ReadError {
   claim if succeeds { are_targets_of(result, id) }
+  claim every piece.verify(_, _) failed error { fails ReadError(error) } except [fetch]
 
   var shelf = Shelf()
   shelf.open(id, fetch).value.targets()

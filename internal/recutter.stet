@@ -46,6 +46,10 @@ pub fn cut<E>(
   rules: Rules,
   fetch: fn(Id) -> Text? fails E,
 ) -> (Id, Pile) fails E | ReadError | Refusal | InvalidPath {
+  claim if succeeds {
+    every _, piece in result.1.pieces { rules.measure(piece.body) <= rules.limit }
+  }
+
   loop {
     plan = ties.plan(edit record, fetch)
     var needs = List<Need>()

@@ -94,3 +94,27 @@ test "an edited version still reads back if hints are left out, or added at the 
     expect store.is_right()
   }
 }
+
+test "an edit reports whichever piece it fetches that's missing or damaged" (
+  seed: u64,
+  limit: Limit,
+) {
+  set_time_limit(120s)
+  var maker = Maker(seed), fetched = List<splitter.Id>()
+  store = Store(maker.ledger(), Rules { limit, inseparable: maker.hints() }) catch _ { return }
+  changes = [edit_for(store.record, store.rules.inseparable, edit maker)]
+  _ = splitter.apply(store.root, changes, store.rules, id => {
+    fetched.push(id)
+    store.bodies.get(id)
+  }) catch _ {}
+
+  for lost in fetched {
+    expect splitter.apply(store.root, changes, store.rules, id => {
+      if id == lost { none } else { store.bodies.get(id) }
+    }) fails splitter.ReadError.missing(lost)
+
+    expect splitter.apply(store.root, changes, store.rules, id => {
+      if id == lost { " " } else { store.bodies.get(id) }
+    }) fails splitter.ReadError.mismatched(lost)
+  }
+}
