@@ -34,5 +34,9 @@ None.
 - A root id is trusted. Forged pieces under a forged root fail as `malformed` or read as some record, which may be far larger than they are.
 - Edits apply in order, and all or nothing. The first that can't apply is the one that's named, and positions count from 0.
 - Only the final record of a list of edits is held to the limit, the depth and the hints.
+- An edit is refused only where a split would be, but may be accepted where one wouldn't: at a limit with barely room for links, or when a measure finds a group over the limit only in the order of its hints. A measure that finds a part larger than the whole may also refuse an edit that a split would accept.
+- Refusing an edit's values as inseparable fetches the places of all of them, so as to name them.
+- An edit to a stored version needn't part two hints' values that are no longer joined. They may share a piece until it's full.
+- An edit fetches only what it needs, so damage elsewhere doesn't stop it. Swapping the whole record fetches nothing, and nor does an empty list of edits.
 - In an edit's path, `-` means the end of a list only as the last step of an add. In an object it's a name.
 - Clearing lists each stored id that no kept version needs once, in the order given. It lists nothing if a needed piece is missing or damaged.

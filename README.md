@@ -1,5 +1,5 @@
 # splitter
-A Stet package for stores that cap the size of an item. It cuts one JSON record into linked pieces that each fit, keeps inseparable fields together, and rewrites few pieces after an edit. It does no input or output itself.
+A Stet package for stores that cap the size of an item. It cuts one JSON record into linked pieces that each fit, keeps inseparable fields together, and rewrites few pieces after an edit. It can also edit a stored record without fetching all of it. It does no input or output itself.
 
 Add it with `stet add PATH/TO/THIS/FOLDER you/splitter`, and then:
 
@@ -44,6 +44,8 @@ A record is a `json.Tree`, and a path is a JSON Pointer, such as `/orders/3/tota
 | `version.pieces_for(path)` | Lists the pieces that a path needs. |
 | `pieces_for(root, path, fetch)` | The same for a stored version, which it has to fetch. The path `""` lists them all. |
 | `version.changes_from(stored_ids)` | Says which pieces to `write`, `keep` and `delete`. |
+| `apply(root, edits, rules, fetch, stored_ids = [])` | Edits a stored version, and returns the new `root` and the pieces to `write`. |
+| `unneeded(roots, stored_ids, fetch)` | Lists the stored ids that none of those versions needs. It fetches each needed piece once. |
 
 `Rules` has a `limit`, and two optional fields. `measure` is a function from a piece's body to its size, and counts bytes by default. Use it to add the key, or to count characters or compressed bytes. `inseparable` is a list of hints:
 
@@ -54,10 +56,49 @@ A record is a `json.Tree`, and a path is a JSON Pointer, such as `/orders/3/tota
 | `["/currency", "/lines/*/price"]` | The currency, with all of the prices. |
 | `["/photos/*"]` | Each photo, by itself. |
 
+## Editing a stored record
+```stet
+import json
+import you/splitter { Edit, Id, Rules }
+
+fn mark_paid(edit store: Map<Id, Text>, root: Id, rules: Rules) -> Id {
+  edits: List<Edit> = [:replace("/status", :text("paid")), :add("/log/-", json.from_int(7))]
+  next = splitter.apply(root, edits, rules, id => store.get(id))
+  for piece in next.write { store[piece.id] = piece.body }
+  next.root
+}
+
+// Later, once nobody reads the older versions.
+fn clear(edit store: Map<Id, Text>, keep: [Id]) {
+  for id in splitter.unneeded(keep, store.keys(), id => store.get(id)) { _ = store.swap_remove(id) }
+}
+```
+
+| Edit | What it does |
+|-|-|
+| `:replace(path, value)` | Changes a value that's there. A member keeps its place. |
+| `:add(path, value)` | Gives an object a new last member, or replaces the one of that name. In a list, it inserts before that position, and the list's length or `-` appends. |
+| `:remove(path)` | Takes out a member or an item. |
+
+Edits apply in order, and all or nothing. At the path `""`, replace and add swap the whole record. One that's malformed or can't apply fails with `InvalidEdit`, which has its `position`, counting from 0, and its `path`. A missing or damaged piece fails as in a read, and the final record is refused as in a split. The old version stays readable until you clear it.
+
+**Give `apply` the rules that the version was made with. Changing them takes a whole split:** `reassemble`, and then `split`. A stored version doesn't show its rules, so `apply` can't tell if they differ. Another limit or a new hint wouldn't reach the pieces that it doesn't fetch, and putting another hint in an old one's position can give a version that doesn't read back.
+
+An edit fetches and writes the pieces that lead to its path. Marking an 8 MB order of 171 pieces as paid takes one of each, and changing one of its lines takes two, and about a millisecond. It fetches more in these cases:
+- A range that overflows, or shrinks to half a piece, is pooled with its two neighbors.
+- Adding or removing a name in a wide object fetches its list of names, if it has one.
+- Touching a value that has a slot fetches its group's piece. Touching one that has a link fetches the other values' places.
+- A hint with a wildcard may have to be searched for, through all that the wildcard covers. That happens for the first value that it ties, and for the first edit to a group that has links, such as one of only two values or one that an earlier copy stored.
+- Shifting an item that a hint names by position fetches all of that hint's values. So does joining two groups, or outgrowing a group's piece.
+- If a tight limit has no room for the links where they are, it fetches the whole record and splits it.
+
+The pieces aren't those of a fresh split, so a later `split` may rewrite many of them. Ranges stay about half full or more. A large member that has a piece to itself keeps it until an edit goes into it, even if there's room again beside the others.
+
 ## Using it with a real store
 - A piece's id is the SHA-256 of its body, so store the body as an exact string. A store that reformats JSON breaks it.
 - Two records with a part in common get the same id for it. That's why the keys above start with the record's own: otherwise deleting one record's old pieces could break another.
-- Let one writer at a time save a record. A reader that's still on the old root gets `missing` once its pieces are deleted, and should start again from the new root.
+- Let one writer at a time save, edit or clear a record, since clearing doesn't know of a version that's still being written. To keep older versions, clear by `unneeded`, and not by `changes_from`.
+- A reader that's still on the old root gets `missing` once its pieces are deleted, and should start again from the new root.
 - Update readers before writers. A copy of the package that doesn't know slots or abridged orders (both below) reports them as `malformed`.
 - A newer copy of the package may cut a record in other places. It reads what's stored, but its first save may rewrite all of it.
 - A link takes about 100 bytes, so a limit under about 300 may be refused. A record may be 256 levels deep.
@@ -67,14 +108,16 @@ Whatever fits stays whole. An object that doesn't fit loses its largest members 
 
 Inseparable values that a cut would part move to a piece of their own. If there are more than two, each leaves a slot that doesn't name that piece. So changing, adding or removing one writes about as much as it would without the hint, plus that piece and those that lead to it. NOTES.md has the three exceptions, which are very tight limits, edits that join or part two hints' values, and changes to the list of hints. internal/format.stet describes the bodies.
 
-On one core, 5 MB takes about 0.2 s to split and 0.05 s to read, and 100 MB takes 3 to 9 s to split. Splitting takes longer if the oversized part is deep, since it's measured again at each level. It also starts again whenever a cut parts inseparable values, so a hint for each few neighbors in a long list is slow: 39 MB with 50,000 such hints takes about 40 s.
+On one core, 5 MB takes about 0.2 s to split and 0.05 s to read, and 100 MB takes 3 to 9 s to split. Splitting takes longer if the oversized part is deep, since it's measured again at each level. It also starts again whenever a cut parts inseparable values, so a hint for each few neighbors in a long list is slow: 39 MB with 50,000 such hints takes about 40 s. A call of `apply` that adds a million lines takes about 8 s.
 
 ## What's proved, and what isn't
 **Proved:**
 - If a split succeeds, every piece is within the limit by your measure, links included. Each piece is measured as it's added, and the proof is that none gets past that.
+- The same goes for every piece that `apply` gives you to write, and none of them is one that you said is stored. No edits give the same root, and nothing to write.
+- `unneeded` lists only stored ids, and never a root that you keep or a piece that a chain of links leads to from one. With no roots, it lists them all. Picking the links out of a piece is only tested.
 - `changes_from` writes or keeps every piece of the new version, never writes one that's stored, and deletes exactly the stored ones that the new version doesn't have.
 - A piece's id is the hash of its body. The check on a fetched body accepts it exactly when it has the hash that was asked for, and otherwise reports it as missing or mismatched.
-- `reassemble`, `read` and `pieces_for` make that check on every answer from `fetch`. If it fails, so does the call, with that same error. They decode only bodies that passed, and the pieces that they remember are only those. proved.stet states this for a store that may answer anything, or fail.
+- `reassemble`, `read`, `pieces_for` and `unneeded` make that check on every answer from `fetch`. If it fails, so does the call, with that same error. They decode only bodies that passed, and the pieces that they remember are only those. proved.stet states this for a store that may answer anything, or fail. Of `apply`, it proves only that it decodes nothing but bodies that passed.
 - Two steps of cutting: a long string's parts join up to the string, and the short name that's made to tell two members of a wide object apart sorts between them. That each range gets the right one of those names is only tested, and `read` relies on it.
 
 Those proofs stop at the piece. Telling versions apart by hash assumes that nobody can make SHA-256 collide. That a read follows the right links, and builds the right value from what it opened, is checked or tested as below. The proofs about reading don't cover a `fetch` that itself calls this package.
@@ -90,4 +133,8 @@ It isn't proved that the cutter always passes these checks, or that nothing else
 - `read` finds the right value, a path's pieces are enough and none is spare, and a failure of `fetch` itself passes through.
 - Pieces come in a safe order to write.
 - An edit rewrites few, with or without hints. That's an average and not a guarantee.
-- What an earlier copy stored still reads back. tests/ keeps six stored versions, which between them have every part of the format.
+- An edited version reads back as the edited record, with inseparable values together and no removed value left. Unlike `split`, `apply` doesn't check this as it runs. It's tested against plain edits to the whole record, over generated series of calls.
+- `apply` names the right edit, reports a missing or damaged piece, and under ordinary measures refuses a record only if a split would too. It fetches no piece twice, and writes none that it fetched.
+- An edit to a stored version fetches and writes few pieces, and many edits leave them about as full and paths about as short.
+- `unneeded` lists every other stored id, once and in order.
+- What an earlier copy stored still reads back, and can be edited. tests/ keeps six stored versions, which between them have every part of the format.
