@@ -89,7 +89,7 @@ An edit fetches and writes the pieces that lead to its path. Marking an 8 MB ord
 - Adding or removing a name in a wide object fetches its list of names, if it has one.
 - Touching a value that has a slot fetches its group's piece. Touching one that has a link fetches the other values' places.
 - A hint with a wildcard may have to be searched for, through all that the wildcard covers. That happens for the first value that it ties, and for the first edit to a group that has links, such as one of only two values or one that an earlier copy stored.
-- Shifting an item that a hint names by position fetches all of that hint's values. So does joining two groups, or outgrowing a group's piece.
+- Shifting an item that a hint names by position fetches the places of all that hint's values, and of those grouped with them. So does joining two groups, or outgrowing a group's piece.
 - If a tight limit has no room for the links where they are, it fetches the whole record and splits it.
 
 The pieces aren't those of a fresh split, so a later `split` may rewrite many of them. Ranges stay about half full or more. A large member that has a piece to itself keeps it until an edit goes into it, even if there's room again beside the others.
