@@ -1,16 +1,16 @@
 # Notes
 
 ## Open questions about the spec
-None.
+- Should a move to a deeper path be cheap too? A link doesn't say how deep its value is, so today that move fetches the value, to hold the record to 256 levels. Avoiding it would take a new format, and wouldn't help the versions that are already stored.
 
 ## Rules that must always hold
 1. Every piece fits the limit by my own measure, links included.
-2. I get back exactly the record that I split, down to the order of its fields and the spelling of its numbers. An edited version reads back as if I'd made those edits to the whole record.
+2. I get back exactly the record that I split, down to the order of its fields and the spelling of its numbers. An edited version reads back as if I'd made those edits to the whole record. After a move, it reads back as if I'd removed the value and added it at the destination.
 3. Fields that I declared inseparable are in one piece, or the split or the edit is refused.
 4. A piece that's missing, damaged or from another version is reported, and never read as part of my record.
 5. The pieces named for a path are enough to read it, and none of them is spare.
 6. After an edit, I'm never told to rewrite a piece that I say I have or that was just fetched, or to delete one that a version I keep needs.
-7. A small edit rewrites few pieces, whether or not it touches inseparable fields. Made to a stored version, it also fetches few, however large the record is. "Few" is an average.
+7. A small edit rewrites few pieces, whether or not it touches inseparable fields. Made to a stored version, it also fetches few, however large the record is. A move ordinarily fetches and writes few, however large the value is. "Few" is an average.
 8. A version that an earlier copy of the package stored still reads back, whole or by path, and can be edited.
 9. After any number of edits, the pieces are about as full as a fresh split's, a path needs about as few, and no removed value lingers in them.
 
@@ -38,5 +38,7 @@ None.
 - Refusing an edit's values as inseparable fetches the places of all of them, so as to name them.
 - An edit to a stored version needn't part two hints' values that are no longer joined. They may share a piece until it's full.
 - An edit fetches only what it needs, so damage elsewhere doesn't stop it. Swapping the whole record fetches nothing, and nor does an empty list of edits.
-- In an edit's path, `-` means the end of a list only as the last step of an add. In an object it's a name.
+- In an edit's path, `-` means the end of a list only as the last step of an add, or of a move's destination. In an object it's a name.
+- A call that only moves values onto themselves gives the old root and nothing to write, whatever edits made that version.
+- Rules 2, 3 and 9 and the limit on depth outrank the cost of a move. It fetches as much of the value as it takes to keep them.
 - Clearing lists each stored id that no kept version needs once, in the order given. It lists nothing if a needed piece is missing or damaged.
