@@ -4,7 +4,7 @@ import json { Tree }
 import ./piece { Id, ReadError }
 import ./pointer
 import ./sketch { Key, Ref, Sketch }
-import ./ties { Shift, Ties }
+import ./ties { Crossing, Shift, Ties }
 
 // Each path is a JSON Pointer, in which "*" is only a name.
 pub type Edit =
@@ -29,6 +29,17 @@ fn Edit.path(self) -> Str {
   }
 }
 
+// What an edit does at one path.
+type Action = replace | add | remove
+
+fn Edit.action(self) -> Action {
+  match self {
+    :replace(_, _) => :replace
+    :add(_, _) => :add
+    :remove(_) => :remove
+  }
+}
+
 fn Edit.value(self) -> read Tree? {
   match self {
     :replace(_, value) | :add(_, value) => value
@@ -44,69 +55,97 @@ pub fn apply<E>(
   fetch: fn(Id) -> Text? fails E,
 ) fails E | ReadError | InvalidEdit {
   invalid = InvalidEdit { position, path: change.path() }
-  var steps = pointer.parse(change.path()) catch _ { fail invalid }
-  last = steps.pop() else {
+  steps = pointer.parse(change.path()) catch _ { fail invalid }
+  if steps.is_empty() {
     _ = record.detach(sketch.root)
     return record.set(sketch.root, change.value() else fail invalid)
   }
 
-  var parent = sketch.root
-  for step in steps { parent = record.child(parent, step, fetch) else fail invalid }
-  record.enter(parent, fetch)
-  key = key_in(record, parent, last, change) else fail invalid
-  is_new = match key {
-    :index(_) => change is :add(_, _)
-    :name(name) => record.child(parent, name, fetch) is none
+  site = find(edit record, steps, change.action(), fetch) else fail invalid
+  crossings = site.untie(edit record, ties, fetch)
+  if not site.is_new and crossings.is_empty() and site.key is :index(index) {
+    record.forget_lone_item(site.parent, index, fetch)
   }
 
-  if is_new and change is not :add(_, _) { fail invalid }
-
-  // Values are untied while the hints still lead to them, and then tied where they've moved to.
-  shifted = shifted_by(change, key, record.length(parent))
-  ties.release_around(edit record, steps, fetch)
-  ties.release_shifted(edit record, steps, shifted, fetch)
-
-  step = if key is :index(index) { "{index}" } else { last }
-  crossings = ties.crossings(edit record, steps, step)
-  if not is_new and crossings.is_empty() and key is :index(index) {
-    record.forget_lone_item(parent, index, fetch)
-  }
-
-  target = if is_new {
-    record.insert(parent, key, fetch)
-  } else {
-    record.child(parent, step, fetch) else panic("the key was checked")
-  }
-
+  target = site.place(edit record, fetch)
   before = record.detach(target)
   for crossing in crossings {
-    ties.settle(edit record, crossing, before, change.value(), fetch)
+    brings_one = change.value() is some(value) and crossing.matches(value)
+    ties.settle(edit record, crossing, before, brings_one, fetch)
   }
 
   match change.value() {
     some(value) => record.set(target, value)
-    none => record.remove(parent, key)
+    none => record.remove(site.parent, site.key)
   }
 
-  ties.release_shifted(edit record, steps, shifted, fetch)
+  ties.release_shifted(edit record, site.steps, site.shifted, fetch)
+}
+
+// Where an action applies. `steps` lead to the parent, and `step` goes on from there.
+data Site { steps: List<Text>, step: Text, parent: Ref, key: Key, is_new: Bool, shifted: Shift? }
+
+// Returns none if the action can't apply at this path.
+fn find<E>(
+  edit record: Sketch,
+  path: [Text],
+  action: Action,
+  fetch: fn(Id) -> Text? fails E,
+) -> Site? fails E | ReadError {
+  require not path.is_empty()
+
+  steps = path[..path.size - 1]
+  last = path[path.size - 1]
+  var parent = sketch.root
+  for step in steps { parent = try record.child(parent, step, fetch) }
+  record.enter(parent, fetch)
+  key = try key_in(record, parent, last, action)
+  is_new = match key {
+    :index(_) => action == :add
+    :name(name) => record.child(parent, name, fetch) is none
+  }
+
+  if is_new and action != :add { return none }
+  step = if key is :index(index) { "{index}" } else { last }
+  Site { steps, step, parent, key, is_new, shifted: shifted_by(action, key, record.length(parent)) }
+}
+
+// Values are untied while the hints still lead to them, and then tied where they've moved to. This
+// does so for those around the site, and returns what may tie its own value to others.
+fn Site.untie<E>(
+  self,
+  edit record: Sketch,
+  ties: Ties,
+  fetch: fn(Id) -> Text? fails E,
+) -> List<Crossing> fails E | ReadError {
+  ties.release_around(edit record, @steps, fetch)
+  ties.release_shifted(edit record, @steps, @shifted, fetch)
+  ties.crossings(edit record, @steps, @step)
+}
+
+// Returns the value that's there, or else makes room for one.
+fn Site.place<E>(self, edit record: Sketch, fetch: fn(Id) -> Text? fails E) -> Ref
+    fails E | ReadError {
+  if @is_new { return record.insert(@parent, @key, fetch) }
+  record.child(@parent, @step, fetch) else panic("the key was checked")
 }
 
 // The indexes that have another item after the edit, if it moves any of a list's items.
-fn shifted_by(change: Edit, key: Key, length: Size?) -> Shift? {
+fn shifted_by(action: Action, key: Key, length: Size?) -> Shift? {
   :index(from) = key else return none
-  to = match change {
-    :replace(_, _) => return none
-    :add(_, _) => (try length) + 1
-    :remove(_) => try length
+  to = match action {
+    :replace => return none
+    :add => (try length) + 1
+    :remove => try length
   }
 
   if to - from > 1 { Shift { from, to } } else { none }
 }
 
 // What the last step of an edit's path names in this parent.
-fn key_in(record: Sketch, parent: Ref, step: Str, change: Edit) -> Key? {
+fn key_in(record: Sketch, parent: Ref, step: Str, action: Action) -> Key? {
   if record.parts[parent] is :object(_) | :wide_object(_) { return :name(step) }
   length = try record.length(parent)
   index = if step == "-" { length } else { try pointer.index(step) }
-  if index < length or index == length and change is :add(_, _) { :index(index) } else { none }
+  if index < length or index == length and action == :add { :index(index) } else { none }
 }

@@ -31,6 +31,11 @@ data Instance { hint: Size, base: Place }
 // An instance whose base is above some place, and whose patterns go on from there as `tails`.
 pub data Crossing { instance: Instance, place: Place, tails: List<List<Text>> }
 
+// Whether a new value at its place would have any of the instance's values.
+pub fn Crossing.matches(self, value: Tree) -> Bool {
+  @tails.any(tail => not groups.matches("", value, tail).is_empty())
+}
+
 // The group with slots that an instance's values are known to be in. It takes no search to find one
 // that's named at the instance's own base.
 fn Ties.group_of(self, record: Sketch, instance: Instance) -> Size? {
@@ -71,20 +76,18 @@ pub fn Ties.crossings(self, edit record: Sketch, steps: [Text], step: Str) -> Li
 }
 
 // Finds where an instance's values are, if an edit takes one away or brings one. `before` is what
-// it has taken out, and `after` what it will put there.
+// it has taken out, and `brings_one` says whether what it will put there has any of them.
 // allow(may-not-terminate): each pass opens a piece, and an id fixes all that's behind it.
 pub fn Ties.settle<E>(
   edit self,
   edit record: Sketch,
   crossing: Crossing,
   before: Ref,
-  after: Tree?,
+  brings_one: Bool,
   fetch: fn(Id) -> Text? fails E,
 ) fails E | ReadError {
   Instance { hint, base } = crossing.instance
   if @settled.has((hint, base.at)) or @group_of(record, crossing.instance) is not none { return }
-  brings_one = after is some(value)
-    and crossing.tails.any(tail => not groups.matches("", value, tail).is_empty())
 
   // The search doubles, so that it neither goes far past the first value nor starts often.
   var batch = 1, group: Size? = none
