@@ -174,7 +174,8 @@ pub fn apply<E>(
   if changes.is_empty() { return Edited { root, write: [] } }
   var record = Sketch(root), tied = Ties(rules.inseparable)
   for position, change in changes { edits.apply(edit record, edit tied, change, position, fetch) }
-  if not record.nests_within(sketch.root, max_depth) { fail Refusal.too_deep }
+  if changes.all(change => change.stays_put()) { return Edited { root, write: [] } }
+  if not record.is_shallow_enough(fetch) { fail Refusal.too_deep }
 
   order.update(edit record, fetch)
   (new_root, pile) = recutter.cut(edit record, tied, rules, fetch)

@@ -14,38 +14,23 @@ pub type Edit =
   // before that position, and the list's length or "-" appends.
   | add(path: Text, value: Tree)
   | remove(path: Text)
+  // Removes a value, and then adds it at `to`, which can't be inside it. If the paths are the same,
+  // the value has to be there, and nothing changes.
+  | move(from: Text, to: Text)
 
 // The edit at this position in the list, counting from 0, has a path that isn't a JSON Pointer, or
-// that it can't apply to.
+// that it can't apply to. A move names its source if it can't take a value from there, and
+// otherwise its destination.
 pub data InvalidEdit { position: Size, path: Text }
 
 pub InvalidEdit is Shown {
   fn text(self) -> Text { "edit {@position} can't apply at {json.quote(@path)}" }
 }
 
-fn Edit.path(self) -> Str {
-  match self {
-    :replace(path, _) | :add(path, _) | :remove(path) => path
-  }
-}
+pub fn Edit.stays_put(self) -> Bool { self is :move(from, to) and from == to }
 
 // What an edit does at one path.
 type Action = replace | add | remove
-
-fn Edit.action(self) -> Action {
-  match self {
-    :replace(_, _) => :replace
-    :add(_, _) => :add
-    :remove(_) => :remove
-  }
-}
-
-fn Edit.value(self) -> read Tree? {
-  match self {
-    :replace(_, value) | :add(_, value) => value
-    :remove(_) => none
-  }
-}
 
 pub fn apply<E>(
   edit record: Sketch,
@@ -54,14 +39,31 @@ pub fn apply<E>(
   position: Size,
   fetch: fn(Id) -> Text? fails E,
 ) fails E | ReadError | InvalidEdit {
-  invalid = InvalidEdit { position, path: change.path() }
-  steps = pointer.parse(change.path()) catch _ { fail invalid }
+  match change {
+    :replace(path, value) => act(edit record, edit ties, :replace, path, value, position, fetch)
+    :add(path, value) => act(edit record, edit ties, :add, path, value, position, fetch)
+    :remove(path) => act(edit record, edit ties, :remove, path, none, position, fetch)
+    :move(from, to) => move(edit record, edit ties, from, to, position, fetch)
+  }
+}
+
+fn act<E>(
+  edit record: Sketch,
+  edit ties: Ties,
+  action: Action,
+  path: Str,
+  new_value: read Tree?,
+  position: Size,
+  fetch: fn(Id) -> Text? fails E,
+) fails E | ReadError | InvalidEdit {
+  invalid = InvalidEdit { position, path }
+  steps = pointer.parse(path) catch _ { fail invalid }
   if steps.is_empty() {
     _ = record.detach(sketch.root)
-    return record.set(sketch.root, change.value() else fail invalid)
+    return record.set(sketch.root, new_value else fail invalid)
   }
 
-  site = find(edit record, steps, change.action(), fetch) else fail invalid
+  site = find(edit record, steps, action, fetch) else fail invalid
   crossings = site.untie(edit record, ties, fetch)
   if not site.is_new and crossings.is_empty() and site.key is :index(index) {
     record.forget_lone_item(site.parent, index, fetch)
@@ -70,16 +72,61 @@ pub fn apply<E>(
   target = site.place(edit record, fetch)
   before = record.detach(target)
   for crossing in crossings {
-    brings_one = change.value() is some(value) and crossing.matches(value)
+    brings_one = new_value is some(value) and crossing.matches(value)
     ties.settle(edit record, crossing, before, brings_one, fetch)
   }
 
-  match change.value() {
+  match new_value {
     some(value) => record.set(target, value)
     none => record.remove(site.parent, site.key)
   }
 
   ties.release_shifted(edit record, site.steps, site.shifted, fetch)
+}
+
+fn move<E>(
+  edit record: Sketch,
+  edit ties: Ties,
+  from: Str,
+  to: Str,
+  position: Size,
+  fetch: fn(Id) -> Text? fails E,
+) fails E | ReadError | InvalidEdit {
+  bad_source = InvalidEdit { position, path: from }
+  bad_destination = InvalidEdit { position, path: to }
+  from_steps = pointer.parse(from) catch _ { fail bad_source }
+
+  // Every other path is inside the whole record.
+  if from_steps.is_empty() {
+    if not to.is_empty() { fail bad_destination }
+    return
+  }
+
+  source = find(edit record, from_steps, :remove, fetch) else fail bad_source
+  if from == to { return }
+  to_steps = pointer.parse(to) catch _ { fail bad_destination }
+  if to_steps.first_items(from_steps.size) == from_steps { fail bad_destination }
+
+  left = source.untie(edit record, ties, fetch)
+  moved = ties.depart(edit record, source.steps, source.place(edit record, fetch), left, fetch)
+  record.remove(source.parent, source.key)
+  ties.release_shifted(edit record, source.steps, source.shifted, fetch)
+
+  if to_steps.is_empty() {
+    ties.arrive(edit record, moved, [], sketch.root, [], fetch)
+
+    // Otherwise the root's piece might have nothing but a link.
+    return record.open(:value(sketch.root), fetch)
+  }
+
+  site = find(edit record, to_steps, :add, fetch) else fail bad_destination
+  crossings = site.untie(edit record, ties, fetch)
+  target = site.place(edit record, fetch)
+  ties.arrive(edit record, moved, site.steps + [site.step], target, crossings, fetch)
+  ties.release_shifted(edit record, site.steps, site.shifted, fetch)
+
+  // A member may have had a piece to itself, but items have to share theirs to keep them full.
+  if site.key is :index(_) { record.open(:value(target), fetch) }
 }
 
 // Where an action applies. `steps` lead to the parent, and `step` goes on from there.

@@ -90,6 +90,8 @@ pub type Sketch {
   pub readonly stand_ins: Map<Ref, StandIn> = Map(),
   // The objects whose order is out of date, since names have come or gone.
   pub readonly renamed: Set<Ref> = Set(),
+  // For each value that has moved, how many steps led to it in the stored version.
+  stored_depths: Map<Ref, Int> = Map(),
 }
 
 pub const root: Ref = 0

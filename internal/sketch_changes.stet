@@ -26,6 +26,21 @@ pub fn Sketch.detach(edit self, at: Ref) -> Ref {
   detached
 }
 
+// Puts a value that has been removed in a vacant place, without fetching any of it. `around` has
+// the values that it lay in, from the root down.
+pub fn Sketch.relocate(edit self, from: Ref, to: Ref, around: [Ref]) {
+  var depth = 0
+  for outer in around { depth = (@stored_depths.get(outer) else depth) + 1 }
+  @stored_depths[to] = @stored_depths.swap_remove(from) else depth
+
+  @parts[to] = replace(edit @parts[from], :vacant)
+  if @stand_ins.swap_remove(from) is some(stand_in) { @stand_ins[to] = stand_in }
+  if @renamed.swap_remove(from) { @renamed.add(to) } else { @renamed.swap_remove(to) }
+  named = @groups_by_base.swap_remove(from) else return
+  for group in named { @groups[group].base = to }
+  @groups_by_base[to] = named
+}
+
 // Brings a value back from its group's piece to its own place.
 pub fn Sketch.release<E>(edit self, at: Ref, fetch: fn(Id) -> Text? fails E) fails E | ReadError {
   @open(:value(at), fetch)
@@ -45,11 +60,17 @@ pub fn Sketch.fetched_slots(self) -> List<Ref> {
 }
 
 // Releases all of a group's values, and fetches the pieces that have their slots.
-// allow(may-not-terminate): each pass opens a piece, or goes further into the record.
 pub fn Sketch.dissolve<E>(edit self, group: Size, fetch: fn(Id) -> Text? fails E)
     fails E | ReadError {
   if replace(edit @groups[group].is_dissolved, true) { return }
-  var waiting: List<Ref> = [@groups[group].base]
+  @release_slots(group, copy @groups[group].base, fetch)
+}
+
+// The same, for only those of its values that are at or inside `within`.
+// allow(may-not-terminate): each pass opens a piece, or goes further into the record.
+pub fn Sketch.release_slots<E>(edit self, group: Size, within: Ref, fetch: fn(Id) -> Text? fails E)
+    fails E | ReadError {
+  var waiting: List<Ref> = [within]
   while waiting.pop() is some(at) {
     if @stand_ins.get(at)?.group == group { @release(at, fetch) }
     Children { shown, hidden } = @children(at)

@@ -192,14 +192,33 @@ pub fn Sketch.name_at<E>(
   items[spot.index].name
 }
 
-// Whether what's in view has at most this many levels of lists and objects. The rest is as deep as
-// it was when it was stored.
-// allow(may-not-terminate): each call has one level fewer left.
-pub fn Sketch.nests_within(self, at: Ref, levels: Int) -> Bool {
-  match @parts[at] {
-    :plain(value) => rules.nests_within(value, levels)
-    :object(_) | :list(_) | :wide_object(_) =>
-      levels > 0 and @children(at).shown.all(item => @nests_within(item.value, levels - 1))
-    :long_text(_) | :link(_, _) | :group_item(_, _) | :vacant => true
-  }
+// Whether the record has at most `max_depth` levels of lists and objects. A link doesn't say how
+// deep its value is, so this fetches whatever has moved deeper than it was stored.
+pub fn Sketch.is_shallow_enough<E>(edit self, fetch: fn(Id) -> Text? fails E) -> Bool
+    fails E | ReadError {
+  if @stored_depths.is_empty() { return @is_shallow_at(root, 0, 0, fetch) }
+
+  // What's opened only to be measured needn't be cut again.
+  var probe = copy self
+  is_shallow = probe.is_shallow_at(root, 0, 0, fetch)
+  @reader = take probe.reader
+  is_shallow
+}
+
+// The same for a value that `depth` steps lead to. Unless it has moved by itself, `stored_depth`
+// steps did when it was stored.
+// allow(may-not-terminate): each call is one level nearer to the limit.
+fn Sketch.is_shallow_at<E>(
+  edit self,
+  at: Ref,
+  depth: Int,
+  stored_depth: Int,
+  fetch: fn(Id) -> Text? fails E,
+) -> Bool fails E | ReadError {
+  was = @stored_depths.get(at) else stored_depth
+  items = if depth > was { @all_children(at, fetch) } else { @children(at).shown }
+  if @parts[at] is :plain(value) { return rules.nests_within(value, rules.max_depth - depth) }
+  if @parts[at] is not :object(_) | :list(_) | :wide_object(_) { return true }
+  depth < rules.max_depth
+    and items.all(item => @is_shallow_at(item.value, depth + 1, was + 1, fetch))
 }

@@ -7,6 +7,8 @@
 //   change to that piece changes every link to it.
 // - If it's a slot, so are the rest. They can stay hidden, and new values join that group.
 
+part ties_moves
+
 import json { Tree }
 import ./groups { Groups, Hint, Match }
 import ./piece { Id, ReadError }

@@ -5,7 +5,7 @@ import splitter { Edit, Id, InvalidEdit, Refusal, Rules }
 import ./hints { are_together_in, hints_for, ties }
 import ./promises { AnyLimit, Limit, Measure, Whim, size_at_whim, size_by }
 import ./records { Maker, Spot }
-import ./stores { Store, edited }
+import ./stores { Store, edited, value_at }
 
 const new_names: List<Text> = ["a", "c", "$b", "*", "-", "", "0", "b7", "order3", "zz", "é1"]
 
@@ -38,15 +38,66 @@ pub fn edit_for(record: Tree, hints: [List<Text>], edit maker: Maker) -> Edit {
   }
 }
 
+// A move between two paths that other edits might have. It's often to a place like the one that it
+// leaves, or to one that a hint names.
+pub fn move_for(record: Tree, hints: [List<Text>], edit maker: Maker) -> Edit {
+  from = path_for(record, hints, edit maker)
+  rest = edited(record, :remove(from)) else record
+  var steps = from.split('/').map(step => Text(step))
+  match maker.rng.below(5) {
+    0..=1 => return :move(from, path_for(rest, hints, edit maker))
+    2 if maker.rng.choice(hints.flat_map(hint => hint)) is some(pattern) => {
+      steps = pattern.split('/').map(step => if step == "*" { Text("0") } else { Text(step) })
+      steps.truncate(2 + maker.rng.below(max(steps.size - 1, 1)))
+    }
+    else => if steps.size > 1 {
+      at = 1 + maker.rng.below(steps.size - 1)
+      parent = steps[..at].join("/")
+      others = Spot { path: "", value: rest }.all_within()
+        .filter(spot => { not spot.path.is_empty() and parent_of(spot.path) == parent })
+
+      if maker.rng.choice(others) is some(other) { steps[at] = other.path.cut_last('/').1 else "" }
+    }
+  }
+
+  :move(from, steps.join("/"))
+}
+
+fn path_for(record: Tree, hints: [List<Text>], edit maker: Maker) -> Text {
+  var path = ""
+  for _ in 0..3 {
+    path = match edit_for(record, hints, edit maker) {
+      :replace(at, _) | :add(at, _) | :remove(at) | :move(at, _) => at
+    }
+
+    if value_at(record, path) is not none or maker.rng.below(2) == 0 { break }
+  }
+
+  path
+}
+
 fn parent_of(path: Str) -> Text { path.cut_last('/').0 }
 
 // Makes one call of a few edits, which has to end as the plain edits and a split would.
-pub fn try_call(edit store: Store, edit maker: Maker, refuses_as_a_split: Bool = true) {
+pub fn try_call(
+  edit store: Store,
+  edit maker: Maker,
+  refuses_as_a_split: Bool = true,
+  has_moves: Bool = false,
+) {
   var changes = List<Edit>(), record = copy store.record
   for position in 0..if maker.rng.below(3) == 0 { 1 + maker.rng.below(6) } else { 1 } {
-    changes.push(edit_for(record, store.rules.inseparable, edit maker))
+    changes.push(
+      if has_moves and maker.rng.below(3) > 0 {
+        move_for(record, store.rules.inseparable, edit maker)
+      } else {
+        edit_for(record, store.rules.inseparable, edit maker)
+      }
+    )
+
     record = edited(record, changes[position]) else {
-      expect store.apply(changes) fails InvalidEdit { position: failed, .. } and failed == position
+      expect store.apply(changes) fails InvalidEdit(named)
+        and named == InvalidEdit { position, path: blamed(record, changes[position]) }
       return
     }
   }
@@ -74,6 +125,14 @@ pub fn try_call(edit store: Store, edit maker: Maker, refuses_as_a_split: Bool =
   spot = maker.spot(record)
   expect store.read(spot.path) == spot.value
   expect_nothing_lingers(store)
+}
+
+// The path that's named when an edit can't apply to this record.
+fn blamed(record: Tree, change: Edit) -> Text {
+  match change {
+    :replace(path, _) | :add(path, _) | :remove(path) => path
+    :move(from, to) => if value_at(record, from) is none { from } else { to }
+  }
 }
 
 // A maker's numbers have seven digits, and nothing else in a body does, once its ids are gone.
@@ -107,6 +166,18 @@ test "edits under hints keep every promise" (seed: u64, limit: Limit, measure: M
   }
 
   for _ in 0..8 { try_call(edit store, edit maker) }
+}
+
+test "moves among other edits keep every promise" (seed: u64, limit: Limit, measure: Measure) {
+  set_time_limit(120s)
+  var maker = Maker(seed, is_varied: true)
+  record = maker.value(2000)
+  inseparable = if seed % 3 == 0 { [] } else { hints_for(record, edit maker) }
+  var store = Store(record, Rules { limit, measure: size_by(_, measure), inseparable }) catch _ {
+    return
+  }
+
+  for _ in 0..8 { try_call(edit store, edit maker, has_moves: true) }
 }
 
 test "whatever the measure, the limit and the hints, an edit is refused or keeps its promises" (

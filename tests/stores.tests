@@ -9,21 +9,42 @@ import ../helpers { parse }
 pub fn edited(take record: Tree, change: Edit) -> Tree? {
   path = match change {
     :replace(path, _) | :add(path, _) | :remove(path) => path
+    :move(from, to) => return moved(record, from, to)
   }
 
   if path.is_empty() {
     return match change {
       :replace(_, value) | :add(_, value) => value
-      :remove(_) => none
+      else => none
     }
   }
 
+  if edit_inside(edit record, try steps_in(path), change) { record } else { none }
+}
+
+fn steps_in(path: Str) -> List<Text>? {
+  if path.is_empty() { return [] }
   if not path.starts_with("/") or path.replace("~0", "_").replace("~1", "_").contains("~") {
     return none
   }
 
-  steps = path[1..].split('/').map(step => step.replace("~1", "/").replace("~0", "~"))
-  if edit_inside(edit record, steps, change) { record } else { none }
+  path[1..].split('/').map(step => step.replace("~1", "/").replace("~0", "~"))
+}
+
+fn moved(take record: Tree, from: Str, to: Str) -> Tree? {
+  value = try value_at(record, from)
+  if from == to { return record }
+  if to.starts_with("{from}/") { return none }
+  edited(try edited(record, :remove(from)), :add(to, value))
+}
+
+pub fn value_at(record: Tree, path: Str) -> Tree? { value_inside(record, try steps_in(path)) }
+
+fn value_inside(value: Tree, steps: [Text]) -> Tree? {
+  [step, ..] = steps else return value
+  :list(items) = value else return value_inside(try value.get(step), steps[1..])
+  at = try step.to_int()
+  if step == "{at}" { value_inside(try items.get(at), steps[1..]) } else { none }
 }
 
 fn edit_inside(edit value: Tree, steps: [Text], change: Edit) -> Bool {
@@ -54,6 +75,7 @@ fn edit_inside(edit value: Tree, steps: [Text], change: Edit) -> Bool {
     :add(_, new) => value.put(step, new)
     :replace(_, new) => value.get(step) is not none and value.put(step, new)
     :remove(_) => value.remove(step) is not none
+    :move(_, _) => panic("it's made as a remove and an add")
   }
 }
 

@@ -73,6 +73,15 @@ test "edits under overlapping hints keep every promise" (
   for _ in 0..12 { try_call(edit store, edit maker) }
 }
 
+test "so do moves" (seed: u64, limit: Limit, measure: Measure) {
+  set_time_limit(120s)
+  var maker = Maker(seed)
+  inseparable = maker.hints()
+  rules = Rules { limit, measure: size_by(_, measure), inseparable }
+  var store = Store(maker.ledger(), rules) catch _ { return }
+  for _ in 0..12 { try_call(edit store, edit maker, has_moves: true) }
+}
+
 // An edit has to be given the version's own rules, but the likeliest slips do the record no harm.
 // Another hint in the same position may, since its slots can be taken for the old one's.
 test "an edited version still reads back if hints are left out, or added at the end" (
