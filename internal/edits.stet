@@ -108,12 +108,12 @@ fn move<E>(
   if to_steps.first_items(from_steps.size) == from_steps { fail bad_destination }
 
   left = source.untie(edit record, ties, fetch)
-  moved = ties.depart(edit record, source.steps, source.place(edit record, fetch), left, fetch)
+  moved = ties.depart(edit record, source.place(edit record, fetch), from_steps, left, fetch)
   record.remove(source.parent, source.key)
   ties.release_shifted(edit record, source.steps, source.shifted, fetch)
 
   if to_steps.is_empty() {
-    ties.arrive(edit record, moved, [], sketch.root, [], fetch)
+    ties.arrive(edit record, moved, sketch.root, [], [], fetch)
 
     // Otherwise the root's piece might have nothing but a link.
     return record.open(:value(sketch.root), fetch)
@@ -122,7 +122,7 @@ fn move<E>(
   site = find(edit record, to_steps, :add, fetch) else fail bad_destination
   crossings = site.untie(edit record, ties, fetch)
   target = site.place(edit record, fetch)
-  ties.arrive(edit record, moved, site.steps + [site.step], target, crossings, fetch)
+  ties.arrive(edit record, moved, target, site.steps + [site.step], crossings, fetch)
   ties.release_shifted(edit record, site.steps, site.shifted, fetch)
 
   // A member may have had a piece to itself, but items have to share theirs to keep them full.

@@ -74,10 +74,22 @@ pub fn Sketch.release_slots<E>(edit self, group: Size, within: Ref, fetch: fn(Id
   while waiting.pop() is some(at) {
     if @stand_ins.get(at)?.group == group { @release(at, fetch) }
     Children { shown, hidden } = @children(at)
-    with_slots = hidden.filter(one => @spans_behind(one).any(span => span.group == group))
+    with_slots = hidden.filter(one => @has_slots_behind(one, group))
     for one in with_slots { @open(one, fetch) }
     waiting.append(if with_slots.is_empty() { shown.map(child => child.value) } else { [at] })
   }
+}
+
+// Whether it would take a fetch to see all of a group's slots in this value.
+// allow(may-not-terminate): each call goes one level further into the record.
+pub fn Sketch.hides_slots(self, group: Size, within: Ref) -> Bool {
+  Children { shown, hidden } = @children(within)
+  hidden.any(one => @has_slots_behind(one, group))
+    or shown.any(child => @hides_slots(group, child.value))
+}
+
+fn Sketch.has_slots_behind(self, hidden: Hidden, group: Size) -> Bool {
+  @spans_behind(hidden).any(span => span.group == group)
 }
 
 fn Sketch.spans_behind(self, hidden: Hidden) -> List<Span> {

@@ -41,10 +41,14 @@ pub fn Crossing.matches(self, value: Tree) -> Bool {
 // The group with slots that an instance's values are known to be in. It takes no search to find one
 // that's named at the instance's own base.
 fn Ties.group_of(self, record: Sketch, instance: Instance) -> Size? {
-  named = record.groups_around(instance.base.at)
-  group = try (named.first_where(number => record.groups[number].label == instance.hint)
-    else try @settled.get((instance.hint, instance.base.at)))
+  group =
+    try (named_group(record, instance) else try @settled.get((instance.hint, instance.base.at)))
   if record.groups[group].is_dissolved { none } else { group }
+}
+
+fn named_group(record: Sketch, instance: Instance) -> Size? {
+  named = record.groups_around(instance.base.at)
+  named.first_where(number => record.groups[number].label == instance.hint)
 }
 
 fn is_match(pattern: [Text], steps: [Text]) -> Bool {
@@ -171,6 +175,8 @@ fn Ties.release<E>(
       continue
     }
 
+    // Its group may have only other hints' values left, but still has its label.
+    if named_group(record, instance) is some(group) { record.dissolve(group, fetch) }
     for place in survey.find_all(edit record, instance.base, @hints[instance.hint].rests, fetch) {
       for holder in survey.holders(edit record, place, fetch) {
         waiting.append(@release_one(edit record, holder, fetch))

@@ -1,49 +1,129 @@
-// Keeps the hints when a value moves. Its stand-ins go with it, so they're released.
+// Keeps the hints when a value moves. It's only searched for the hints that apply to it differently
+// at the two ends, so the rest keep their groups, and cost no more than a remove and an add.
+//
+// A link to a group must only be where a hint leads to it, or a removed value could linger in the
+// group's piece. So must a group's base, or its label could clash with another's. A slot may stay
+// anywhere inside its base, since the links above it count it.
 
 part of ties
 
-// A value that's being moved, and the places that it lay in, from the root down.
-pub data Departure { at: Ref, around: List<Place>, groups: List<Size> }
+// A hint that applies wholly inside some value, to what `steps` lead to from there.
+data Inner { hint: Size, steps: List<Text> }
 
-// Prepares to move the value `at`, which is still inside the one at `steps`. No link then ties it
-// to anything outside it.
+fn Ties.inner(self, path: [Text]) -> Set<Inner> {
+  Set.of(@hints.filter_map(hint => {
+    if not is_match(hint.common, path) { return none }
+    Inner { hint: hint.position, steps: hint.common[path.size..] }
+  }))
+}
+
+// What a crossing asks of the value at its place, wherever that is.
+fn Crossing.demand(self) -> (Size, Ref, List<List<Text>>) {
+  (@instance.hint, @instance.base.at, @tails)
+}
+
+// A value that's being moved, and what it leaves. `around` has the values that it lay in, from the
+// root down, and `groups` those with slots that are named around them.
+pub data Departure {
+  at: Ref,
+  around: List<Ref>,
+  groups: List<Size>,
+  crossings: List<Crossing>,
+  inner: Set<Inner>,
+}
+
+// Prepares to move the value `at`, which is still at `path`. No link then ties it to anything
+// outside it.
 pub fn Ties.depart<E>(
   edit self,
   edit record: Sketch,
-  steps: [Text],
   at: Ref,
-  crossings: [Crossing],
+  path: [Text],
+  take crossings: List<Crossing>,
   fetch: fn(Id) -> Text? fails E,
 ) -> Departure fails E | ReadError {
   for crossing in crossings { @settle(edit record, crossing, at, false, fetch) }
-  around = survey.trail(edit record, steps)
-  Departure { at, around, groups: around.flat_map(place => record.groups_around(place.at)) }
+  around = survey.trail(edit record, path)[..path.size].map(place => place.at)
+  groups = around.flat_map(outer => record.groups_around(outer))
+  Departure { at, around, groups, crossings, inner: @inner(path) }
 }
 
-// Puts a moved value in place of the one at `path`, which is `target`.
+// Puts a moved value in place of `target`, which is at `path`.
 pub fn Ties.arrive<E>(
   edit self,
   edit record: Sketch,
   moved: Departure,
-  path: [Text],
   target: Ref,
+  path: [Text],
   crossings: [Crossing],
   fetch: fn(Id) -> Text? fails E,
 ) fails E | ReadError {
+  // These patterns lead to the parts of it that are tied to something new.
+  var patterns = List<List<Text>>()
+  kept = Set.of(moved.crossings.map(crossing => crossing.demand()))
   before = record.detach(target)
   for crossing in crossings {
-    inside =
-      survey.find_all(edit record, Place { ..crossing.place, at: moved.at }, crossing.tails, fetch)
-    @settle(edit record, crossing, before, not inside.is_empty(), fetch)
+    start = Place { ..crossing.place, at: moved.at }
+    brings_one = not kept.has(crossing.demand())
+      and not survey.find_all(edit record, start, crossing.tails, fetch).is_empty()
+    if brings_one { patterns.extend(crossing.tails) }
+    @settle(edit record, crossing, before, brings_one, fetch)
   }
 
-  record.relocate(moved.at, target, moved.around.map(place => place.at))
-  for hint in @hints { _ = @settled.swap_remove((hint.position, target)) }
-  for group in moved.groups { record.release_slots(group, target, fetch) }
-  if @hints.is_empty() { return }
-
-  value = Place { ..survey.trail(edit record, path)[path.size], holder: none }
-  for holder in survey.holders(edit record, value, fetch) {
-    @release(edit record, @release_one(edit record, holder, fetch), fetch)
+  record.relocate(moved.at, target, moved.around)
+  for hint in @hints { @settled.swap_remove((hint.position, target)) }
+  for hint in @hints {
+    if @settled.swap_remove((hint.position, moved.at)) is some(group) {
+      @settled[(hint.position, target)] = group
+    }
   }
+
+  // If it's now inside a tied value, all of it is.
+  trail = survey.trail(edit record, path)
+  if trail[..path.size].any(place => place.holder is not none) or @ties_around(path) {
+    patterns.push([])
+  }
+
+  value = Place { at: target, path: trail[path.size].path }
+  holders = survey.find_all(edit record, value, patterns, fetch)
+    .flat_map(place => survey.holders(edit record, place, fetch))
+
+  // It keeps an outer group's slots if that spares fetching them, and the group has nothing new to
+  // be joined with.
+  for group in moved.groups {
+    may_stay = trail[..path.size].any(place => record.groups_around(place.at).has(group))
+      and not holders.any(holder => holder.group == group)
+    if not (may_stay and record.hides_slots(group, target)) {
+      record.release_slots(group, target, fetch)
+    }
+  }
+
+  var instances = @changed_inside(edit record, value, moved.inner, @inner(path), fetch)
+  for holder in holders { instances.append(@release_one(edit record, holder, fetch)) }
+  @release(edit record, instances, fetch)
+}
+
+// Whether a hint names a value that the one at `path` lies inside.
+fn Ties.ties_around(self, path: [Text]) -> Bool {
+  @hints.any(hint => hint.rests.any(rest => {
+    size = hint.common.size + rest.size
+    size < path.size and is_match((copy hint.common) + rest, path[..size])
+  }))
+}
+
+// The instances in a moved value that begin or cease to apply. One that only kept a single value
+// whole has no group to leave behind, so it isn't looked for.
+fn Ties.changed_inside<E>(
+  self,
+  edit record: Sketch,
+  value: Place,
+  before: Set<Inner>,
+  after: Set<Inner>,
+  fetch: fn(Id) -> Text? fails E,
+) -> List<Instance> fails E | ReadError {
+  lost = before.difference(after).keys().filter(inner => not @hints[inner.hint].rests.has([]))
+  (lost + after.difference(before).keys()).flat_map(inner => {
+    bases = survey.find_all(edit record, value, [inner.steps], fetch)
+    bases.map(base => Instance { hint: inner.hint, base })
+  })
 }

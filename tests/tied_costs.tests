@@ -7,11 +7,11 @@ import ./costs { line, lines, order }
 import ./hints { are_together_in, ties }
 import ./stores { Cost, Store, adding, replacing }
 
-fn order_under(inseparable: List<List<Text>>, count: Size = 600) -> Store {
+pub fn order_under(inseparable: List<List<Text>>, count: Size = 600) -> Store {
   Store(order(count), Rules { limit: 4000, inseparable })
 }
 
-fn keeps_hints(store: Store) -> Bool {
+pub fn keeps_hints(store: Store) -> Bool {
   store.is_right()
     and ties(store.record, store.rules.inseparable)
       .all(tied => are_together_in(store.root, store.bodies, tied))
