@@ -18,13 +18,17 @@ import ./survey { Holder, Place, Survey }
 
 pub type Ties {
   hints: List<Hint>,
-  // By hint and base, where an earlier edit has already found the tied values, and which of the
+  // For each hint, the first of its twins, which may be itself. Twins ask the same of different
+  // places, so a group may move from one to another, and keep its label.
+  kinds: List<Size>,
+  // By kind and base, where an earlier edit has already found the tied values, and which of the
   // sketch's groups has them if they have slots.
   settled: Map<(Size, Ref), Size?> = Map(),
 }
 
 pub fn Ties.new(hints: [List<Text>]) -> Ties fails InvalidPath {
-  Ties { hints: groups.parse(hints) }
+  parsed = groups.parse(hints)
+  Ties { hints: parsed, kinds: kinds_of(parsed) }
 }
 
 // One place where a hint applies.
@@ -38,17 +42,19 @@ pub fn Crossing.matches(self, value: Tree) -> Bool {
   @tails.any(tail => not groups.matches("", value, tail).is_empty())
 }
 
+// Twins that have the same base have the same values.
+fn Ties.key(self, instance: Instance) -> (Size, Ref) { (@kinds[instance.hint], instance.base.at) }
+
 // The group with slots that an instance's values are known to be in. It takes no search to find one
 // that's named at the instance's own base.
 fn Ties.group_of(self, record: Sketch, instance: Instance) -> Size? {
-  group =
-    try (named_group(record, instance) else try @settled.get((instance.hint, instance.base.at)))
+  group = try (@named_group(record, instance) else try @settled.get(@key(instance)))
   if record.groups[group].is_dissolved { none } else { group }
 }
 
-fn named_group(record: Sketch, instance: Instance) -> Size? {
+fn Ties.named_group(self, record: Sketch, instance: Instance) -> Size? {
   named = record.groups_around(instance.base.at)
-  named.first_where(number => record.groups[number].label == instance.hint)
+  named.first_where(number => @kinds.get(record.groups[number].label) == @kinds[instance.hint])
 }
 
 fn is_match(pattern: [Text], steps: [Text]) -> Bool {
@@ -93,7 +99,8 @@ pub fn Ties.settle<E>(
   fetch: fn(Id) -> Text? fails E,
 ) fails E | ReadError {
   Instance { hint, base } = crossing.instance
-  if @settled.has((hint, base.at)) or @group_of(record, crossing.instance) is not none { return }
+  key = @key(crossing.instance)
+  if @settled.has(key) or @group_of(record, crossing.instance) is not none { return }
 
   // The search doubles, so that it neither goes far past the first value nor starts often.
   var batch = 1, group: Size? = none
@@ -119,7 +126,7 @@ pub fn Ties.settle<E>(
     batch = min(2 * batch, max(hidden.size, 2))
   }
 
-  @settled[(hint, base.at)] = group
+  @settled[key] = group
 }
 
 // Prepares to change something inside the value at `steps`, which may have a link to its group.
@@ -176,7 +183,7 @@ fn Ties.release<E>(
     }
 
     // Its group may have only other hints' values left, but still has its label.
-    if named_group(record, instance) is some(group) { record.dissolve(group, fetch) }
+    if @named_group(record, instance) is some(group) { record.dissolve(group, fetch) }
     for place in survey.find_all(edit record, instance.base, @hints[instance.hint].rests, fetch) {
       for holder in survey.holders(edit record, place, fetch) {
         waiting.append(@release_one(edit record, holder, fetch))

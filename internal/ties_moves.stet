@@ -7,13 +7,51 @@
 
 part of ties
 
-// A hint that applies wholly inside some value, to what `steps` lead to from there.
+// Hints are twins if they go on alike from their bases. But one label mustn't be named inside
+// another, so any that can have groups also need bases that never nest.
+fn kinds_of(hints: [Hint]) -> List<Size> {
+  var kinds = hints.map(hint => hint.position), by_rests = Map<List<List<Text>>, List<Size>>()
+  for hint in hints {
+    by_rests.get_or_insert(hint.rests.sorted(), []).push(hint.position)
+  }
+
+  for _, alike in by_rests {
+    first = alike[0]
+    if not is_of_one_value(hints[first]) and may_nest(alike.map(at => hints[at].common)) {
+      continue
+    }
+
+    for at in alike { kinds[at] = first }
+  }
+
+  kinds
+}
+
+// Whether it only keeps its base whole, and so has no group of its own.
+fn is_of_one_value(hint: Hint) -> Bool { hint.rests.has([]) }
+
+// False if each two of these patterns first differ at a step where neither has a wildcard. Once
+// they're sorted, it's enough that neighbors do.
+fn may_nest(take patterns: List<List<Text>>) -> Bool {
+  patterns.sort()
+  for at in 1..patterns.size {
+    (one, next) = (patterns[at - 1], patterns[at])
+    var depth = 0
+    while depth < one.size and one.get(depth) == next.get(depth) { depth += 1 }
+    if depth == one.size or one[depth] == "*" or next[depth] == "*" { return true }
+  }
+
+  false
+}
+
+// A hint that applies wholly inside some value, to what `steps` lead to from there. It stands for
+// its twins too.
 data Inner { hint: Size, steps: List<Text> }
 
 fn Ties.inner(self, path: [Text]) -> Set<Inner> {
   Set.of(@hints.filter_map(hint => {
     if not is_match(hint.common, path) { return none }
-    Inner { hint: hint.position, steps: hint.common[path.size..] }
+    Inner { hint: @kinds[hint.position], steps: hint.common[path.size..] }
   }))
 }
 
@@ -71,11 +109,9 @@ pub fn Ties.arrive<E>(
   }
 
   record.relocate(moved.at, target, moved.around)
-  for hint in @hints { @settled.swap_remove((hint.position, target)) }
-  for hint in @hints {
-    if @settled.swap_remove((hint.position, moved.at)) is some(group) {
-      @settled[(hint.position, target)] = group
-    }
+  for kind in @kinds { @settled.swap_remove((kind, target)) }
+  for kind in @kinds {
+    if @settled.swap_remove((kind, moved.at)) is some(group) { @settled[(kind, target)] = group }
   }
 
   // If it's now inside a tied value, all of it is.
@@ -111,8 +147,8 @@ fn Ties.ties_around(self, path: [Text]) -> Bool {
   }))
 }
 
-// The instances in a moved value that begin or cease to apply. One that only kept a single value
-// whole has no group to leave behind, so it isn't looked for.
+// The instances in a moved value that begin or cease to apply. One that ceases is only looked
+// for if it may have a group.
 fn Ties.changed_inside<E>(
   self,
   edit record: Sketch,
@@ -121,7 +157,7 @@ fn Ties.changed_inside<E>(
   after: Set<Inner>,
   fetch: fn(Id) -> Text? fails E,
 ) -> List<Instance> fails E | ReadError {
-  lost = before.difference(after).keys().filter(inner => not @hints[inner.hint].rests.has([]))
+  lost = before.difference(after).keys().filter(inner => not is_of_one_value(@hints[inner.hint]))
   (lost + after.difference(before).keys()).flat_map(inner => {
     bases = survey.find_all(edit record, value, [inner.steps], fetch)
     bases.map(base => Instance { hint: inner.hint, base })

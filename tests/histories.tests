@@ -78,23 +78,36 @@ fn path_for(record: Tree, hints: [List<Text>], edit maker: Maker) -> Text {
 
 fn parent_of(path: Str) -> Text { path.cut_last('/').0 }
 
+// A move between two places that are one or two steps from the root.
+fn shallow_move_for(record: Tree, edit maker: Maker) -> Edit {
+  depth = if maker.rng.below(6) == 0 { 1 } else { 2 }
+  paths = Spot { path: "", value: record }.all_within().map(spot => spot.path)
+  from = maker.rng.choice(paths.filter(path => path.count("/") == depth)) else ""
+  to = ["/a/0", "/a/-", "/c/0", "/c/1"][maker.rng.below(4)]
+  :move(from, if depth == 1 { parent_of(to) } else { to })
+}
+
+pub type Mix = no_moves | moves | shallow_moves
+
+fn next_edit(record: Tree, hints: [List<Text>], edit maker: Maker, mix: Mix) -> Edit {
+  match mix {
+    :shallow_moves if maker.rng.below(2) == 0 => shallow_move_for(record, edit maker)
+    :moves | :shallow_moves if maker.rng.below(3) > 0 => move_for(record, hints, edit maker)
+    else => edit_for(record, hints, edit maker)
+  }
+}
+
 // Makes one call of a few edits, which has to end as the plain edits and a split would.
 pub fn try_call(
   edit store: Store,
   edit maker: Maker,
   refuses_as_a_split: Bool = true,
-  has_moves: Bool = false,
+  mix: Mix = :no_moves,
 ) {
   var changes = List<Edit>(), record = copy store.record
-  for position in 0..if maker.rng.below(3) == 0 { 1 + maker.rng.below(6) } else { 1 } {
-    changes.push(
-      if has_moves and maker.rng.below(3) > 0 {
-        move_for(record, store.rules.inseparable, edit maker)
-      } else {
-        edit_for(record, store.rules.inseparable, edit maker)
-      }
-    )
-
+  has_several = mix == :shallow_moves or maker.rng.below(3) == 0
+  for position in 0..if has_several { 1 + maker.rng.below(6) } else { 1 } {
+    changes.push(next_edit(record, store.rules.inseparable, edit maker, mix))
     record = edited(record, changes[position]) else {
       expect store.apply(changes) fails InvalidEdit(named)
         and named == InvalidEdit { position, path: blamed(record, changes[position]) }
@@ -177,7 +190,7 @@ test "moves among other edits keep every promise" (seed: u64, limit: Limit, meas
     return
   }
 
-  for _ in 0..8 { try_call(edit store, edit maker, has_moves: true) }
+  for _ in 0..8 { try_call(edit store, edit maker, mix: :moves) }
 }
 
 test "whatever the measure, the limit and the hints, an edit is refused or keeps its promises" (

@@ -60,6 +60,21 @@ test "hints that apply alike at both ends cost a move nothing" {
   expect store.apply(changes).is_within(3, 3) and keeps_hints(store)
 }
 
+test "nor do two hints that ask the same of the source and of the destination" {
+  rests =
+    each<List<Text>>(["currency", "lines/*/price"], ["lines/*/sku", "lines/*/price"], ["lines/*"])
+  var store = orders_under([
+    rests.map(rest => "/open/*/{rest}"),
+    rests.reversed().map(rest => "/closed/*/{rest}"),
+  ])
+
+  expect store.apply([close]) == Cost { fetched: 1, written: 1 } and keeps_hints(store)
+  expect store.apply([replacing("/closed/o1/lines/9/price", "2")]).is_within(3, 3)
+
+  changes = [adding("/closed/o1/lines/9", `{"sku":1,"price":2}`), :move("/closed/o1", "/open/o2")]
+  expect store.apply(changes).is_within(3, 3) and keeps_hints(store)
+}
+
 test "a line moves among others that it's tied to, without fetching their places" {
   var store = order_under([prices])
   expect store.apply([:move("/lines/300", "/lines/0")]).is_within(4, 4) and keeps_hints(store)
@@ -118,9 +133,12 @@ test "a value that's removed after it has left its hint doesn't linger in a grou
 
 test "a group that moves inside another of the same hint isn't confused with it" {
   record = `{"a":` + order(300).json() + `,"b":` + order(200).json() + "}"
-  var store =
-    Store(parse(record), Rules { limit: 4000, inseparable: [["/*/currency", "/*/lines/*/price"]] })
+  var inseparable: List<List<Text>> = [["/*/currency", "/*/lines/*/price"]]
+  if each<Text?>(none, "/*/lines/*/was", "/b/lines/100/was") is some(base) {
+    inseparable.push(["{base}/currency", "{base}/lines/*/price"])
+  }
 
+  var store = Store(parse(record), Rules { limit: 4000, inseparable })
   _ = store.apply([:move("/a", "/b/lines/100/was")])
   expect keeps_hints(store)
 }

@@ -79,7 +79,36 @@ test "so do moves" (seed: u64, limit: Limit, measure: Measure) {
   inseparable = maker.hints()
   rules = Rules { limit, measure: size_by(_, measure), inseparable }
   var store = Store(maker.ledger(), rules) catch _ { return }
-  for _ in 0..12 { try_call(edit store, edit maker, has_moves: true) }
+  for _ in 0..12 { try_call(edit store, edit maker, mix: :moves) }
+}
+
+// Where a hint from the menu applies, in a record of several ledgers.
+const bases: List<List<Text>> = [
+  ["/*/*"],
+  ["/a/*", "/c/*"],
+  ["/a/0", "/a/1", "/c/*"],
+  ["/a/*"],
+  ["/c/*", "/*/*/zz/*"],
+]
+
+fn Maker.ledger_hints(edit self) -> List<List<Text>> {
+  @hints().flat_map(hint => {
+    if @rng.below(4) == 0 { return [[Text("/zz")] + hint.map(path => "/*/*{path}")] }
+    bases[@rng.below(bases.size)].map(base => hint.map(path => base + path))
+  })
+}
+
+test "so do moves of whole groups, with edits to them on the way" (seed: u64, limit: Limit) {
+  set_time_limit(120s)
+  var maker = Maker(seed)
+  record = json.from_members([
+    ("a", :list([maker.ledger()])),
+    ("c", json.from_members([("0", maker.ledger())])),
+    ("zz", maker.value(0)),
+  ])
+
+  var store = Store(record, Rules { limit, inseparable: maker.ledger_hints() }) catch _ { return }
+  for _ in 0..5 { try_call(edit store, edit maker, mix: :shallow_moves) }
 }
 
 // An edit has to be given the version's own rules, but the likeliest slips do the record no harm.
