@@ -190,7 +190,10 @@ test "moves among other edits keep every promise" (seed: u64, limit: Limit, meas
     return
   }
 
-  for _ in 0..8 { try_call(edit store, edit maker, mix: :moves) }
+  // A noisy measure may find a part larger than the whole, and so refuse what a split wouldn't.
+  for _ in 0..8 {
+    try_call(edit store, edit maker, refuses_as_a_split: measure != :noisy, mix: :moves)
+  }
 }
 
 test "whatever the measure, the limit and the hints, an edit is refused or keeps its promises" (
@@ -212,4 +215,7 @@ test "whatever the measure, the limit and the hints, an edit is refused or keeps
 
   // A whim may find a part too large that a split, having cut elsewhere, never asks it about.
   for _ in 0..8 { try_call(edit store, edit maker, refuses_as_a_split: false) }
+  for _ in 0..4 {
+    try_call(edit store, edit maker, refuses_as_a_split: false, mix: :moves)
+  }
 }

@@ -8,7 +8,7 @@ import json { Tree }
 import sha256
 import splitter { Id, ReadError, Rules }
 import ../helpers { parse }
-import ./histories { try_call }
+import ./histories { Mix, try_call }
 import ./records { Maker, Spot }
 import ./stores { Store }
 
@@ -131,5 +131,6 @@ test "a stored version can be edited" (seed: u64) {
   (name, root) = roots[maker.rng.below(roots.size)]
   bodies = Map.of(store_of(name).entry_list(), entry => (Id(entry.key), entry.value))
   var store = Store { rules: rules_of(name), bodies, root, record: parse(file("{name}.json")) }
-  for _ in 0..4 { try_call(edit store, edit maker) }
+  mix = each(Mix.no_moves, :moves)
+  for _ in 0..4 { try_call(edit store, edit maker, mix: mix) }
 }

@@ -3,7 +3,7 @@
 
 import json { Tree }
 import splitter { Rules }
-import ./histories { edit_for, try_call }
+import ./histories { edit_for, move_for, try_call }
 import ./promises { Measure, size_by }
 import ./records { Maker }
 import ./stores { Store }
@@ -79,7 +79,9 @@ test "so do moves" (seed: u64, limit: Limit, measure: Measure) {
   inseparable = maker.hints()
   rules = Rules { limit, measure: size_by(_, measure), inseparable }
   var store = Store(maker.ledger(), rules) catch _ { return }
-  for _ in 0..12 { try_call(edit store, edit maker, mix: :moves) }
+  for _ in 0..12 {
+    try_call(edit store, edit maker, refuses_as_a_split: measure != :noisy, mix: :moves)
+  }
 }
 
 // Where a hint from the menu applies, in a record of several ledgers.
@@ -140,7 +142,10 @@ test "an edit reports whichever piece it fetches that's missing or damaged" (
   set_time_limit(120s)
   var maker = Maker(seed), fetched = List<splitter.Id>()
   store = Store(maker.ledger(), Rules { limit, inseparable: maker.hints() }) catch _ { return }
-  changes = [edit_for(store.record, store.rules.inseparable, edit maker)]
+  hints = store.rules.inseparable
+  changes = [
+    each(edit_for(store.record, hints, edit maker), move_for(store.record, hints, edit maker)),
+  ]
   _ = splitter.apply(store.root, changes, store.rules, id => {
     fetched.push(id)
     store.bodies.get(id)
