@@ -72,6 +72,8 @@ fn Version.pieces_for(self, path: Str) -> List<Id> {
   splitter.pieces_for(@root, path, id => @bodies.get(id))
 }
 
+fn Version.read(self, path: Str) -> Tree? { splitter.read(@root, path, id => @bodies.get(id)) }
+
 // One edit to an order's lines, and the same edit by hand.
 type LineEdit = price(Size) | insert(Size, Int) | append(Int) | remove(Size)
 
@@ -201,6 +203,68 @@ fn try_users() {
   for id in removed.pieces_for("") {
     check(not [`"u7"`, `"S7"`].any(text => removed.bodies[id].contains(text)), "u7 lingers")
   }
+
+  _ = shorter.put_at(["users", "ann"], line(7))
+  renamed = stored.edited("u7 to ann", [:move("/users/u7", "/users/ann")], 18, 8)
+  renamed.expect_record(shorter)
+  check(not renamed.pieces_for("").any(id => renamed.bodies[id].contains(`"u7"`)), "u7 lingers")
+  stored.edited("users to people", [:move("/users", "/people")], 3, 3)
+    .expect_record(json.from_members([("people", users)]))
+}
+
+fn try_moves_in_long_order() {
+  items = lines(100_000)
+  stored = Version(order(items), Rules { limit: 64_000 })
+  var renamed = order([]), shifted = copy items
+  _ = renamed.remove("lines")
+  _ = renamed.put("items", :list(items))
+  shifted.insert(0, shifted.remove(50_000))
+
+  rename = Edit.move("/lines", "/items")
+  to_front: List<Edit> = [:move("/lines/50000", "/lines/0")]
+  stored.edited("lines to items", [rename], 3, 3).expect_record(renamed)
+  stored.edited("lines to the root", [:move("/lines", "")], 3, 3).expect_record(:list(items))
+  stored.edited("a line to the front", to_front, 10, 8).expect_record(order(shifted))
+
+  five = json.from_int(5)
+  _ = renamed.edit_at(["items"], list => {
+    if edit list is :list(all) { _ = all[50_000].put("price", five) }
+  })
+
+  stored.edited("a rename and a price", [rename, :replace("/items/50000/price", five)], 8, 6)
+    .expect_record(renamed)
+
+  var damaged = copy stored, failures = List<ReadError>()
+  lost = stored.pieces_for("/lines/50000").last() else panic("it has a root")
+  _ = damaged.bodies.swap_remove(lost)
+  _ = damaged.edited("a lost line", to_front, 10, 8) catch ReadError(e) { failures.push(e) }
+  moved = damaged.edited("a rename around damage", [rename], 3, 3)
+  check(moved.read("/items/0") == line(0), "the first line didn't read back")
+  _ = moved.read("/items/50000") catch ReadError(e) { failures.push(e) }
+  check(failures == [ReadError.missing(lost), :missing(lost)], "the loss wasn't reported")
+}
+
+fn try_closing_an_order() {
+  (large, small) = (order(lines(100_000)), order(lines(1)))
+  before = json.from_members([
+    ("open", json.from_members([("o1", large), ("o2", small)])),
+    ("closed", json.from_members([])),
+  ])
+
+  stored = Version(before, Rules { limit: 64_000 })
+  check(stored.bodies.size == 171, "the orders have 171 pieces")
+  var next = stored.edited("open to closed", [:move("/open/o1", "/closed/o1")], 4, 4)
+  Version { ..next, root: stored.root }.expect_record(before)
+
+  spare = splitter.unneeded([next.root], next.bodies.keys(), id => next.bodies.get(id))
+  check(spare.size <= 4, "the move left too much to clear")
+  for id in spare { _ = next.bodies.swap_remove(id) }
+  next.expect_record(json.from_members([
+    ("open", json.from_members([("o2", small)])),
+    ("closed", json.from_members([("o1", large)])),
+  ]))
+
+  _ = stored.edited("one level deeper", [:move("/open", "/closed/old")], 171, 1)
 }
 
 // Calls with very many edits, or a very large one, which mustn't take quadratic time.
@@ -217,6 +281,9 @@ fn try_long_calls(count: Size) {
   stored.expect_record(whole)
   removals = List.filled_by(count, at => Edit.remove("/lines/{(count - 1 - at) / 2}"))
   stored.edited("{count} removals", removals, any_number, 1).expect_record(order([]))
+  reversal = List.filled_by(count, at => Edit.move("/lines/{at}", "/lines/0"))
+  stored.edited("{count} moves", reversal, any_number, any_number)
+    .expect_record(order(lines(count).reversed()))
 
   names = List.filled_by(count, at => "n{at * 7919 % count}")
   numbered = json.from_members(names.sorted().map(name => (name[..], json.from_int(0))))
@@ -231,5 +298,7 @@ fn main() {
   try_long_order([["/lines/*/sku", "/lines/*/price"]])
   try_tied_prices()
   try_users()
+  try_moves_in_long_order()
+  try_closing_an_order()
   try_long_calls(100_000 * (Env.args().first()?.to_int() else 1))
 }
