@@ -124,11 +124,9 @@ pub fn Ties.arrive<E>(
   holders = survey.find_all(edit record, value, patterns, fetch)
     .flat_map(place => survey.holders(edit record, place, fetch))
 
-  // It keeps an outer group's slots if that spares fetching them, and the group has nothing new to
-  // be joined with.
+  // It keeps an outer group's slots only if that spares fetching them.
   for group in moved.groups {
     may_stay = trail[..path.size].any(place => record.groups_around(place.at).has(group))
-      and not holders.any(holder => holder.group == group)
     if not (may_stay and record.hides_slots(group, target)) {
       record.release_slots(group, target, fetch)
     }

@@ -3,7 +3,7 @@
 
 import json { Tree }
 import splitter { Edit, Refusal, Rules }
-import ../helpers { filler, parse, prices }
+import ../helpers { filler, object_of, parse, prices }
 import ./costs { lines, order }
 import ./stores { Cost, Store, adding, replacing }
 import ./tied_costs { keeps_hints, order_under }
@@ -29,6 +29,13 @@ test "a member keeps its own piece, and the piece may become the root" {
   expect store.apply([:move("/a", "/c")]) == Cost { fetched: 1, written: 1 }
   expect store.apply([:move("/c", "")]) == Cost { fetched: 2, written: 0 }
   expect store.is_right() and store.pieces_for().size == 1
+}
+
+test "a wide object moves without its list of names" {
+  names = List.filled_by(2000, at => "n{at * 7 % 2000}")
+  var store = Store(parse(`{"a":` + object_of(names) + "}"), Rules { limit: 4000 })
+  expect store.apply([:move("/a", each("/b", ""))]) == Cost { fetched: 1, written: 1 }
+  expect store.is_right()
 }
 
 test "a value that moves deeper is fetched, but not written again" {
@@ -67,6 +74,10 @@ test "nor do two hints that ask the same of the source and of the destination" {
     rests.map(rest => "/open/*/{rest}"),
     rests.reversed().map(rest => "/closed/*/{rest}"),
   ])
+
+  var edited_first = copy store
+  expect edited_first.apply([replacing("/open/o1/lines/9/price", "2"), close]).is_within(3, 3)
+  expect keeps_hints(edited_first)
 
   expect store.apply([close]) == Cost { fetched: 1, written: 1 } and keeps_hints(store)
   expect store.apply([replacing("/closed/o1/lines/9/price", "2")]).is_within(3, 3)
@@ -140,5 +151,73 @@ test "a group that moves inside another of the same hint isn't confused with it"
 
   var store = Store(parse(record), Rules { limit: 4000, inseparable })
   _ = store.apply([:move("/a", "/b/lines/100/was")])
+  expect keeps_hints(store)
+}
+
+test "nor is one that has only another hint's values left" {
+  taxed = order(300).json().replace("price", "tax").replace("status", "z")
+  var store = Store(parse(`{"a":{"k":` + order(300).json() + `,"j":` + taxed + "}}"), Rules {
+    limit: 4000,
+    inseparable: [
+      ["/a/*/currency", "/a/*/lines/*/tax"],
+      ["/a/k/currency", "/a/k/lines/*/price"],
+      ["/a/j/z/currency", "/a/j/z/lines/*/price"],
+    ],
+  })
+
+  _ = store.apply([:remove("/a/k/currency")])
+  _ = store.apply([:move("/a/k", "/a/j/z")])
+  expect keeps_hints(store)
+}
+
+// Two orders that don't fit in one piece, so that one of them hides its slots.
+fn two_orders() -> Text {
+  `{"o1":` + order(30).json() + `,"o2":` + order(31).json() + "}"
+}
+
+test "a value that moves inside a tied one brings its ties along" {
+  var store = Store(parse(`{"rate":1,"open":` + two_orders() + `,"closed":{}}`), Rules {
+    limit: 4000,
+    inseparable: [["/rate", "/*/*/lines/*/price"], ["/closed"]],
+  })
+
+  _ = store.apply([:move(each("/open/o1", "/open/o2"), "/closed/o")])
+  expect keeps_hints(store)
+}
+
+test "and if that's refused, they're named too" {
+  var store = orders_under([["/rate", "/*/*/lines/*/price"], ["/closed"]])
+  expect store.apply([close]) fails Refusal.inseparable(["/rate", "/closed"])
+}
+
+test "a value's ties aren't lost while it passes through one that has a slot" {
+  rows = List.filled_by(20, _ => `{"tag":{},"pad":` + filler("p", 500) + "}")
+  record = `{"a":[` + rows.join(",") + `],"w":{"x":{"y":{"z":` + order(600).json() + "}}}}"
+  var store = Store(parse(record), Rules {
+    limit: 4000,
+    inseparable: [["/*/*/*/*/currency", "/*/*/*/*/lines/300/price"], ["/unit", "/a/*/tag"]],
+  })
+
+  _ = store.apply([
+    :move("/a", "/b"),
+    :move("/w/x/y/z", "/b/0/tag/z"),
+    replacing("/b/0/tag/z/currency", "7"),
+    :move("/b/0/tag/z", "/w/x/y/z"),
+  ])
+
+  expect keeps_hints(store)
+}
+
+test "what a call has found out about a value's ties moves with it" {
+  var store =
+    orders_under([["/*/*/currency", "/*/*/lines/*/price"], ["/rate", "/*/*/lines/*/price"]])
+  expect store.apply([replacing("/open/o1/currency", "7"), close]).is_within(3, 3)
+  expect keeps_hints(store)
+}
+
+test "and what it had found out about the one that's replaced is forgotten" {
+  var store = orders_under([["/*/*/currency", "/*/*/lines/300/price"]])
+  change = replacing("/closed/o1/currency", "7")
+  _ = store.apply([adding("/closed/o1", `{"currency":1}`), change, close, change])
   expect keeps_hints(store)
 }
