@@ -170,6 +170,9 @@ pub fn apply<E>(
   }
 
   claim if changes.is_empty() { succeeds and result.root == root and result.write.is_empty() }
+  claim if succeeds and (every change in changes { change is :move(from, to) and from == to }) {
+    result.root == root and result.write.is_empty()
+  }
 
   if changes.is_empty() { return Edited { root, write: [] } }
   var record = Sketch(root), tied = Ties(rules.inseparable)
