@@ -81,11 +81,16 @@ pub fn Sketch.release_slots<E>(edit self, group: Size, within: Ref, fetch: fn(Id
 }
 
 // Whether it would take a fetch to see all of a group's slots in this value.
-// allow(may-not-terminate): each call goes one level further into the record.
+// allow(may-not-terminate): each pass goes further into the record.
 pub fn Sketch.hides_slots(self, group: Size, within: Ref) -> Bool {
-  Children { shown, hidden } = @children(within)
-  hidden.any(one => @has_slots_behind(one, group))
-    or shown.any(child => @hides_slots(group, child.value))
+  var waiting: List<Ref> = [within]
+  while waiting.pop() is some(at) {
+    Children { shown, hidden } = @children(at)
+    if hidden.any(one => @has_slots_behind(one, group)) { return true }
+    waiting.append(shown.map(child => child.value))
+  }
+
+  false
 }
 
 fn Sketch.has_slots_behind(self, hidden: Hidden, group: Size) -> Bool {

@@ -92,13 +92,21 @@ pub fn find_all<E>(
   }
 }
 
-// Fetches all of a value, and returns the group's values that it's in or that are in it.
-// allow(may-not-terminate): each call goes one level further into the record.
-pub fn holders<E>(edit record: Sketch, place: Place, fetch: fn(Id) -> Text? fails E) -> List<Holder>
+// Fetches all of a value, and returns the group's values that it's in or that are in it. Partway
+// through a call, moves may have made it any number of levels deep.
+// allow(may-not-terminate): each pass goes further into the record.
+pub fn holders<E>(edit record: Sketch, start: Place, fetch: fn(Id) -> Text? fails E) -> List<Holder>
     fails E | ReadError {
-  children = record.all_children(place.at, fetch)
-  if place.held_in(record).holder is some(holder) { return [holder] }
-  children.flat_map(
-    child => holders(edit record, place.child(child.name, child.value, record), fetch)
-  )
+  var found = List<Holder>(), waiting: List<Place> = [start]
+  while waiting.pop() is some(place) {
+    children = record.all_children(place.at, fetch)
+    if place.held_in(record).holder is some(holder) {
+      found.push(holder)
+      continue
+    }
+
+    for child in reverse children { waiting.push(place.child(child.name, child.value, record)) }
+  }
+
+  found
 }

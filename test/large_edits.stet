@@ -293,6 +293,17 @@ fn try_long_calls(count: Size) {
     .expect_record(json.from_members(names.map(name => (name[..], Tree.null))))
 }
 
+// Each three edits wrap a value once more, until it's deeper than the stack.
+fn try_deep_wrapping() {
+  wrap: List<Edit> = [:add("/b", json.from_members([])), :move("/a", "/b/"), :move("/b", "/a")]
+  changes = List.filled(100_000, wrap).flat_map(three => three) + [Edit.move("/a", "/tied")]
+  stored =
+    Version(json.from_members([("a", :null)]), Rules { limit: 1000, inseparable: [["/tied"]] })
+  var is_refused = false
+  _ = stored.edited("wrapping", changes, 1, 1) catch Refusal.too_deep { is_refused = true }
+  check(is_refused, "the record grew too deep")
+}
+
 fn main() {
   try_long_order([])
   try_long_order([["/lines/*/sku", "/lines/*/price"]])
@@ -300,5 +311,6 @@ fn main() {
   try_users()
   try_moves_in_long_order()
   try_closing_an_order()
+  try_deep_wrapping()
   try_long_calls(100_000 * (Env.args().first()?.to_int() else 1))
 }
