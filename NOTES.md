@@ -37,7 +37,8 @@
 - An edit is refused only where a split would be, but may be accepted where one wouldn't: at a limit with barely room for links, or when a measure finds a group over the limit only in the order of its hints. A measure that finds a part larger than the whole may also refuse an edit that a split would accept.
 - Refusing an edit's values as inseparable fetches the places of all of them, so as to name them.
 - An edit to a stored version needn't part two hints' values that are no longer joined. They may share a piece until it's full.
-- An edit fetches only what it needs, so damage elsewhere doesn't stop it. Swapping the whole record fetches nothing, and nor does an empty list of edits.
+- Nor need a move take values out of their group's piece when they leave their hint. They may stay until it's full, but no longer cause a refusal.
+- An edit fetches only what it needs, so damage elsewhere doesn't stop it. Swapping the whole record fetches nothing, and nor does an empty list of edits, or moving the empty path to itself.
 - In an edit's path, `-` means the end of a list only as the last step of an add, or of a move's destination. In an object it's a name.
 - A call that only moves values onto themselves gives the old root and nothing to write, whatever edits made that version.
 - Rules 2, 3 and 9 and the limit on depth outrank the cost of a move. It fetches as much of the value as it takes to keep them.

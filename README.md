@@ -79,10 +79,11 @@ fn clear(edit store: Map<Id, Text>, keep: [Id]) {
 | `:replace(path, value)` | Changes a value that's there. A member keeps its place. |
 | `:add(path, value)` | Gives an object a new last member, or replaces the one of that name. In a list, it inserts before that position, and the list's length or `-` appends. |
 | `:remove(path)` | Takes out a member or an item. |
+| `:move(from, to)` | Takes out the value at `from`, as a remove does, and then puts it at `to`, as an add does. So `to` is found after the removal. It can't be inside `from`. If they're the same, the value has to be there, and nothing changes. |
 
-Edits apply in order, and all or nothing. At the path `""`, replace and add swap the whole record. One that's malformed or can't apply fails with `InvalidEdit`, which has its `position`, counting from 0, and its `path`. A missing or damaged piece fails as in a read, and the final record is refused as in a split. The old version stays readable until you clear it.
+Edits apply in order, and all or nothing. At the path `""`, replace and add swap the whole record, and so does a move to there. One that's malformed or can't apply fails with `InvalidEdit`, which has its `position`, counting from 0, and its `path`. For a move, that's the source if it's malformed or has no value, and otherwise the destination. A missing or damaged piece fails as in a read, and the final record is refused as in a split. The old version stays readable until you clear it.
 
-**Give `apply` the rules that the version was made with. Changing them takes a whole split:** `reassemble`, and then `split`. A stored version doesn't show its rules, so `apply` can't tell if they differ. Another limit or a new hint wouldn't reach the pieces that it doesn't fetch, and putting another hint in an old one's position can give a version that doesn't read back.
+**Give `apply` the rules that the version was made with. Changing them takes a whole split:** `reassemble`, and then `split`. A stored version doesn't show its rules, so `apply` can't tell if they differ. Another limit or a new hint wouldn't reach the pieces that it doesn't fetch, and putting another hint in an old one's position can give a version that doesn't read back. So can a move with a hint left out.
 
 An edit fetches and writes the pieces that lead to its path. Marking an 8 MB order of 171 pieces as paid takes one of each, and changing one of its lines takes two, and about a millisecond. It fetches more in these cases:
 - A range that overflows, or shrinks to half a piece, is pooled with its two neighbors.
@@ -93,6 +94,18 @@ An edit fetches and writes the pieces that lead to its path. Marking an 8 MB ord
 - If a tight limit has no room for the links where they are, it fetches the whole record and splits it.
 
 The pieces aren't those of a fresh split, so a later `split` may rewrite many of them. Ranges stay about half full or more. A large member that has a piece to itself keeps it until an edit goes into it, even if there's room again beside the others.
+
+### What a move costs
+A move ordinarily costs about as much as a remove and a small add, since the value keeps its pieces. Renaming the lines of that 8 MB order fetches one piece and writes one, and so does moving the order from `/open/o1` to `/closed/o1`. Moving a line to the front takes three of each. Damage in a piece that it doesn't fetch goes unnoticed until that's read.
+
+It fetches more of the value in these cases:
+- **The value ends up deeper than it was,** as from `/lines` to `/old/lines`. A link doesn't say how deep its value is, so all but its long strings and lists of names is fetched, to hold the record to 256 levels. It isn't written again. For that order, it takes 171 fetches, one write and about 0.1 s.
+- **A hint applies to it at the destination that didn't at the source.** It fetches all that the hint covers in the value. If those values need slots, the pieces that they come from are written again.
+- **It leaves a hint that tied values wholly inside it,** as `/lines` leaves `["/lines/*/sku", "/lines/*/price"]`. It fetches what the hint covered, and writes again any pieces that had its slots or links.
+- **It has slots for a group that it leaves altogether,** as an order's lines do for its currency when they move out of that order. The pieces with those slots are fetched and written again. If the lines are only renamed, they keep their slots, and reading a price still takes the group's piece.
+- A value that has a piece to itself has that piece fetched if it becomes an item of a list, or the whole record.
+
+A hint that applies alike at both ends, such as `["/*/*/currency", "/*/*/lines/*/price"]`, adds none of those costs. Nor does a pair of hints that differ only in how they start, such as that one spelled with `/open/*` and again with `/closed/*`. For that, all hints with the same endings have to be told apart by a name, and not by a wildcard or by their length.
 
 ## Using it with a real store
 - A piece's id is the SHA-256 of its body, so store the body as an exact string. A store that reformats JSON breaks it.
@@ -113,7 +126,7 @@ On one core, 5 MB takes about 0.2 s to split and 0.05 s to read, and 100 MB take
 ## What's proved, and what isn't
 **Proved:**
 - If a split succeeds, every piece is within the limit by your measure, links included. Each piece is measured as it's added, and the proof is that none gets past that.
-- The same goes for every piece that `apply` gives you to write, and none of them is one that you said is stored. No edits give the same root, and nothing to write.
+- The same goes for every piece that `apply` gives you to write, and none of them is one that you said is stored. No edits give the same root, and nothing to write. So does a call that succeeds and only moves values onto themselves.
 - `unneeded` lists only stored ids, and never a root that you keep or a piece that a chain of links leads to from one. With no roots, it lists them all. Picking the links out of a piece is only tested.
 - `changes_from` writes or keeps every piece of the new version, never writes one that's stored, and deletes exactly the stored ones that the new version doesn't have.
 - A piece's id is the hash of its body. The check on a fetched body accepts it exactly when it has the hash that was asked for, and otherwise reports it as missing or mismatched.
@@ -133,8 +146,8 @@ It isn't proved that the cutter always passes these checks, or that nothing else
 - `read` finds the right value, a path's pieces are enough and none is spare, and a failure of `fetch` itself passes through.
 - Pieces come in a safe order to write.
 - An edit rewrites few, with or without hints. That's an average and not a guarantee.
-- An edited version reads back as the edited record, with inseparable values together and no removed value left. Unlike `split`, `apply` doesn't check this as it runs. It's tested against plain edits to the whole record, over generated series of calls.
-- `apply` names the right edit, reports a missing or damaged piece, and under ordinary measures refuses a record only if a split would too. It fetches no piece twice, and writes none that it fetched.
-- An edit to a stored version fetches and writes few pieces, and many edits leave them about as full and paths about as short.
+- An edited version reads back as the edited record, with inseparable values together and no removed value left. Unlike `split`, `apply` doesn't check this as it runs. It's tested against plain edits to the whole record, in which a move is a remove and an add, over generated series of calls.
+- `apply` names the right edit and path, refuses a move that makes the record too deep, reports a missing or damaged piece, and under ordinary measures refuses a record only if a split would too. It fetches no piece twice, and writes none that it fetched.
+- An edit to a stored version fetches and writes few pieces, as an ordinary move does, and many edits leave them about as full and paths about as short.
 - `unneeded` lists every other stored id, once and in order.
 - What an earlier copy stored still reads back, and can be edited. tests/ keeps six stored versions, which between them have every part of the format.
