@@ -99,13 +99,14 @@ The pieces aren't those of a fresh split, so a later `split` may rewrite many of
 A move ordinarily costs about as much as a remove and a small add, since the value keeps its pieces. Renaming the lines of that 8 MB order fetches one piece and writes one, and so does moving the order from `/open/o1` to `/closed/o1`. Moving a line to the front takes three of each. Damage in a piece that it doesn't fetch goes unnoticed until that's read.
 
 It fetches more of the value in these cases:
-- **The value ends up deeper than it was,** as from `/lines` to `/old/lines`. A link doesn't say how deep its value is, so all but its long strings and lists of names is fetched, to hold the record to 256 levels. It isn't written again. For that order, it takes 171 fetches, one write and about 0.1 s.
+- **The value ends up deeper than it was,** as from `/lines` to `/old/lines`. A link doesn't say how deep its value is, so all of it is fetched, apart from long strings and lists of names, to hold the record to 256 levels. It isn't written again. For that order, it takes 171 fetches, one write and about 0.1 s.
 - **A hint applies to it at the destination that didn't at the source.** It fetches all that the hint covers in the value. If those values need slots, the pieces that they come from are written again.
 - **It leaves a hint that tied values wholly inside it,** as `/lines` leaves `["/lines/*/sku", "/lines/*/price"]`. It fetches what the hint covered, and writes again any pieces that had its slots or links.
 - **It has slots for a group that it leaves altogether,** as an order's lines do for its currency when they move out of that order. The pieces with those slots are fetched and written again. If the lines are only renamed, they keep their slots, and reading a price still takes the group's piece.
+- **A hint may tie it to something outside it,** and none of that hint's values has been seen yet. It's searched until one is found. If they have links, all of their places are fetched, as for other edits.
 - A value that has a piece to itself has that piece fetched if it becomes an item of a list, or the whole record.
 
-A hint that applies alike at both ends, such as `["/*/*/currency", "/*/*/lines/*/price"]`, adds none of those costs. Nor does a pair of hints that differ only in how they start, such as that one spelled with `/open/*` and again with `/closed/*`. For that, all hints with the same endings have to be told apart by a name, and not by a wildcard or by their length.
+A hint that applies alike at both ends, such as `["/*/*/currency", "/*/*/lines/*/price"]`, doesn't make it fetch the value. Nor does a pair of hints that differ only in how they start, such as that one spelled with `/open/*` and again with `/closed/*`. If they tie several values, all hints with those endings have to be told apart by a name, and not by a wildcard or by their length.
 
 ## Using it with a real store
 - A piece's id is the SHA-256 of its body, so store the body as an exact string. A store that reformats JSON breaks it.
