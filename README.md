@@ -127,14 +127,16 @@ On one core, 5 MB takes about 0.2 s to split and 0.05 s to read, and 100 MB take
 ## What's proved, and what isn't
 **Proved:**
 - If a split succeeds, every piece is within the limit by your measure, links included. Each piece is measured as it's added, and the proof is that none gets past that.
-- The same goes for every piece that `apply` gives you to write, and none of them is one that you said is stored. No edits give the same root, and nothing to write. So does a call that succeeds and only moves values onto themselves.
-- `unneeded` lists only stored ids, and never a root that you keep or a piece that a chain of links leads to from one. With no roots, it lists them all. Picking the links out of a piece is only tested.
+- Every piece that `apply` gives you to write is within the limit too, and isn't one that you said is stored. That it gives you all the pieces that the new version needs is only tested.
+- An empty list of edits gives the old root and nothing to write. So does a call that succeeds and only moves values onto themselves.
+- `unneeded` lists only stored ids. It never lists a root that you keep, or a piece that links lead to from one. With no roots, it lists them all. Finding the links in a piece is only tested.
 - `changes_from` writes or keeps every piece of the new version, never writes one that's stored, and deletes exactly the stored ones that the new version doesn't have.
-- A piece's id is the hash of its body. The check on a fetched body accepts it exactly when it has the hash that was asked for, and otherwise reports it as missing or mismatched.
-- `reassemble`, `read`, `pieces_for` and `unneeded` make that check on every answer from `fetch`. If it fails, so does the call, with that same error. They decode only bodies that passed, and the pieces that they remember are only those. proved.stet states this for a store that may answer anything, or fail. Of `apply`, it proves only that it decodes nothing but bodies that passed.
-- Two steps of cutting: a long string's parts join up to the string, and the short name that's made to tell two members of a wide object apart sorts between them. That each range gets the right one of those names is only tested, and `read` relies on it.
+- A piece's id is the hash of its body. No call uses a fetched body unless it has the hash that was asked for, whatever your store answers.
+- If `reassemble`, `read`, `pieces_for` or `unneeded` fetches a piece that's missing or has another hash, the call fails and names that piece. That `apply` does so too is only tested.
+- When a long string is cut, its parts join up to the string.
+- When a wide object is cut, the short name that's made to mark the cut sorts between the members on each side. That each range gets the right one of those names is only tested, and `read` relies on it.
 
-Those proofs stop at the piece. Telling versions apart by hash assumes that nobody can make SHA-256 collide. That a read follows the right links, and builds the right value from what it opened, is checked or tested as below. The proofs about reading don't cover a `fetch` that itself calls this package.
+None of that proves that you get the right value back, which is checked or tested as below. Telling versions apart by hash assumes that nobody can make SHA-256 collide. The proofs about fetching, some of which are in proved.stet, don't cover a `fetch` that itself calls this package.
 
 **Checked on every call** of `split`, which panics if a check fails, and so returns no pieces:
 - Its own pieces read back as exactly the record. It's proved that no split succeeds without this check, and that the check reads the whole record from those pieces, by the same call as `reassemble`.
@@ -150,5 +152,5 @@ It isn't proved that the cutter always passes these checks, or that nothing else
 - An edited version reads back as the edited record, with inseparable values together and no removed value left. Unlike `split`, `apply` doesn't check this as it runs. It's tested against plain edits to the whole record, in which a move is a remove and an add, over generated series of calls.
 - `apply` names the right edit and path, refuses a move that makes the record too deep, reports a missing or damaged piece, and under ordinary measures refuses a record only if a split would too. It fetches no piece twice, and writes none that it fetched.
 - An edit to a stored version fetches and writes few pieces, as an ordinary move does, and many edits leave them about as full and paths about as short.
-- `unneeded` lists every other stored id, once and in order.
+- `unneeded` lists every stored id that no kept version needs, once and in order.
 - What an earlier copy stored still reads back, and can be edited. tests/ keeps six stored versions, which between them have every part of the format.
