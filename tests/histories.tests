@@ -89,7 +89,7 @@ fn shallow_move_for(record: Tree, edit maker: Maker) -> Edit {
 
 pub type Mix = no_moves | moves | shallow_moves
 
-fn next_edit(record: Tree, hints: [List<Text>], edit maker: Maker, mix: Mix) -> Edit {
+pub fn next_edit(record: Tree, hints: [List<Text>], edit maker: Maker, mix: Mix) -> Edit {
   match mix {
     :shallow_moves if maker.rng.below(2) == 0 => shallow_move_for(record, edit maker)
     :moves | :shallow_moves if maker.rng.below(3) > 0 => move_for(record, hints, edit maker)

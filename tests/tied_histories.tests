@@ -2,11 +2,12 @@
 // groups are spread over many pieces. Hints that are drawn for any record seldom do that.
 
 import json { Tree }
-import splitter { Rules }
-import ./histories { edit_for, move_for, try_call }
+import splitter { Edit, Refusal, Rules }
+import ./hints { hints_for }
+import ./histories { Mix, edit_for, move_for, next_edit, try_call }
 import ./promises { Measure, size_by }
 import ./records { Maker }
-import ./stores { Store }
+import ./stores { Store, edited }
 
 // The names are those that generated edits add.
 const menu: List<List<Text>> = [
@@ -84,6 +85,14 @@ test "so do moves" (seed: u64, limit: Limit, measure: Measure) {
   }
 }
 
+fn Maker.ledgers(edit self) -> Tree {
+  json.from_members([
+    ("a", :list([@ledger()])),
+    ("c", json.from_members([("0", @ledger())])),
+    ("zz", @value(0)),
+  ])
+}
+
 // Where a hint from the menu applies, in a record of several ledgers.
 const bases: List<List<Text>> = [
   ["/*/*"],
@@ -103,36 +112,71 @@ fn Maker.ledger_hints(edit self) -> List<List<Text>> {
 test "so do moves of whole groups, with edits to them on the way" (seed: u64, limit: Limit) {
   set_time_limit(120s)
   var maker = Maker(seed)
-  record = json.from_members([
-    ("a", :list([maker.ledger()])),
-    ("c", json.from_members([("0", maker.ledger())])),
-    ("zz", maker.value(0)),
-  ])
-
+  record = maker.ledgers()
   var store = Store(record, Rules { limit, inseparable: maker.ledger_hints() }) catch _ { return }
   for _ in 0..5 { try_call(edit store, edit maker, mix: :shallow_moves) }
 }
 
-// An edit has to be given the version's own rules, but the likeliest slips do the record no harm.
-// Another hint in the same position may, since its slots can be taken for the old one's.
-test "an edited version still reads back if hints are left out, or added at the end" (
-  seed: u64,
-  limit: Limit,
-) {
-  set_time_limit(120s)
-  var maker = Maker(seed)
-  (own, more) = (maker.hints(), maker.hints())
-  var store = Store(maker.ledger(), Rules { limit, inseparable: own }) catch _ { return }
-  for _ in 0..6 {
-    change = edit_for(store.record, store.rules.inseparable, edit maker)
-    store.rules.inseparable = copy (own + more).first_items(maker.rng.below(9))
-    _ = store.apply([change]) catch e {
-      if e is splitter.Refusal(_) | splitter.InvalidEdit(_) { continue }
-      fail e
+type Shape = any_record | ledger | ledgers
+
+fn Shape.record(self, edit maker: Maker) -> Tree {
+  match self {
+    :any_record => maker.value(2000)
+    :ledger => maker.ledger()
+    :ledgers => maker.ledgers()
+  }
+}
+
+fn Shape.hints(self, record: Tree, edit maker: Maker) -> List<List<Text>> {
+  match self {
+    :any_record => hints_for(record, edit maker)
+    :ledger => maker.hints()
+    :ledgers => maker.ledger_hints()
+  }
+}
+
+// Makes a series of calls, each with the split's own hints or with any mix of those and others.
+fn try_any_hints(edit store: Store, edit maker: Maker, shape: Shape) {
+  own = copy store.rules.inseparable
+  mix: Mix = if shape == :ledgers { :shallow_moves } else { :moves }
+  for _ in 0..8 {
+    var hints = own + shape.hints(store.record, edit maker)
+    if maker.rng.below(2) == 0 { maker.rng.shuffle(edit hints) }
+    hints.truncate(maker.rng.below(hints.size + 1))
+    store.rules.inseparable = if maker.rng.below(4) == 0 { own } else { hints }
+
+    var changes = List<Edit>(), record = copy store.record
+    for _ in 0..1 + maker.rng.below(4) {
+      change = next_edit(record, own + hints, edit maker, mix)
+      record = edited(record, change) else continue
+      changes.push(change)
+    }
+
+    _ = store.apply(changes) catch Refusal(refusal) {
+      expect store.rules.inseparable != own or not "{refusal}".contains("the hints differ")
+      continue
     }
 
     expect store.is_right()
+    for _ in 0..8 {
+      spot = maker.spot(record)
+      expect store.read(spot.path) == spot.value
+    }
   }
+}
+
+test "whatever hints each call is given, it's refused or its version reads back" (
+  seed: u64,
+  limit: Limit,
+  shape: Shape,
+  has_hints: Bool,
+) {
+  set_time_limit(120s)
+  var maker = Maker(seed)
+  record = shape.record(edit maker)
+  inseparable = if has_hints { shape.hints(record, edit maker) } else { [] }
+  var store = Store(record, Rules { limit, inseparable }) catch _ { return }
+  try_any_hints(edit store, edit maker, shape)
 }
 
 test "an edit reports whichever piece it fetches that's missing or damaged" (
