@@ -7,7 +7,8 @@
 //     Item N of the list that piece ID holds, which is a group of inseparable values.
 //   {"$groups":{LABEL:ID,…},"in":VALUE}
 //     VALUE, in which each slot with one of these labels is filled from the list that piece ID
-//     holds, which is a group of inseparable values. A label is a number.
+//     holds, which is a group of inseparable values. A label is a number. If groups with the same
+//     label nest, a slot is the innermost one's.
 //   {"$slot":LABEL}
 //     The group's next value, counting the slots in the order that they're stored. A slot says
 //     neither the group's id nor a position, so it stays the same when the group changes.

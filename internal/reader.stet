@@ -9,7 +9,12 @@ import ./piece { Id, ReadError }
 import ./pointer
 import ./shelf { Shelf }
 
-pub type Reader { pub readonly shelf: Shelf, cursors: Map<Label, Cursor> = Map() }
+pub type Reader {
+  pub readonly shelf: Shelf,
+  cursors: Map<Label, Cursor> = Map(),
+  // For each group that's been entered, the cursor that its label had outside it.
+  outer_cursors: List<(Label, Cursor?)> = [],
+}
 
 // A group's piece, and how many of its slots lie before the place that's being read.
 data Cursor { group: Id, passed: Size = 0 }
@@ -77,10 +82,21 @@ fn Reader.follow<E>(
       @follow(target, fetch)
     }
     :with_groups(groups, inner) => {
-      for (label, group) in groups { @cursors[label] = Cursor { group } }
+      for (label, group) in groups {
+        @outer_cursors.push((label, @cursors.get(label)))
+        @cursors[label] = Cursor { group }
+      }
+
       @follow(inner, fetch)
     }
     else => node
+  }
+}
+
+// Leaves all but the outermost `count` of the groups that have been entered.
+fn Reader.leave_groups(edit self, count: Size) {
+  for (label, outer) in reverse @outer_cursors.split_off(count) {
+    if outer is some(cursor) { @cursors[label] = cursor } else { _ = @cursors.swap_remove(label) }
   }
 }
 
@@ -133,8 +149,9 @@ fn count_slots(node: Node, edit counts: Map<Label, Size>) fails ReadError {
     }
     :object(members) => for (_, value) in members { count_slots(value, edit counts) }
     :with_groups(groups, inner) => {
-      count_slots(inner.value, edit counts)
-      for (label, _) in groups { _ = counts.swap_remove(label) }
+      var inside = slots_in(inner.value)
+      for (label, _) in groups { _ = inside.swap_remove(label) }
+      add_counts(inside.map((label, count) => (label, count)), edit counts)
     }
   }
 }
@@ -228,7 +245,12 @@ fn Reader.expand<E>(edit self, node: Node, fetch: fn(Id) -> Text? fails E) -> Tr
 
   match node {
     :scalar(value) => value
-    :link(_, _) | :with_groups(_, _) => @expand(@follow(Frozen.of(copy node), fetch).value, fetch)
+    :link(_, _) | :with_groups(_, _) => {
+      entered = @outer_cursors.size
+      value = @expand(@follow(Frozen.of(copy node), fetch).value, fetch)
+      @leave_groups(entered)
+      value
+    }
     :slot(label) => @expand(@open_slot(label, fetch), fetch)
     :item_link(id, item) => @expand(@open_item(id, item, fetch), fetch)
     :list(entries) => :list(@expand_items(entries, fetch))

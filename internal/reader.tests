@@ -91,11 +91,19 @@ test "a label may be used again by a group that lies beside the first" {
   expect read_forged(["[1]", "[2]", root], "/1/0") == "2"
 }
 
+test "or by one that lies inside the first, whose slots then go on after it" {
+  inner = with_group("[7,8]", `[{"$slot":0},{"$slot":0}]`)
+  root = with_group("[1,2]", `[[{"$slot":0},` + each(inner, `{"$link":@}`) + `],{"$slot":0}]`)
+  (path, value) = each(("", "[[1,[7,8]],2]"), ("/0/1/1", "8"), ("/1", "2"))
+  expect read_forged(["[1,2]", "[7,8]", inner, root], path) == value
+}
+
 test "a slot needs a group with a value left for it" {
   root = each(
     `[1,{"$slot":0}]`,
     with_group("[1]", `[1,{"$slot":1}]`),
     with_group("[1]", `[{"$slot":0},{"$slot":0}]`),
+    "[" + with_group("[1]", "1") + `,{"$slot":0}]`,
   )
 
   expect read_forged(["[1]", root], each("", "/1")) fails ReadError.malformed

@@ -181,8 +181,8 @@ fn Sketch.load(edit self, at: Ref, node: Node, edit source: Source) fails ReadEr
       @stand_ins[at] = StandIn { piece, position: span.from, group: span.group, home: source.piece }
     }
     :with_groups(groups, inner) => {
+      outer = groups.filter_map(((label, _)) => source.left.get(label))
       for (label, piece) in groups {
-        if source.left.has(label) { fail :malformed }
         source.left[label] = Span { group: @groups.size, from: 0, count: json.max_size }
         @groups_by_base.get_or_insert(at, []).push(@groups.size)
         @groups.push(SlotGroup { piece, label, base: at })
@@ -193,6 +193,8 @@ fn Sketch.load(edit self, at: Ref, node: Node, edit source: Source) fails ReadEr
         left = source.left.swap_remove(label) else panic("it was put there above")
         @groups[left.group].count = left.from
       }
+
+      for span in outer { source.left[@groups[span.group].label] = span }
     }
     :scalar(_) | :range(_) => fail :malformed
   }

@@ -92,6 +92,21 @@ pub fn find_all<E>(
   }
 }
 
+// The sketch's groups that are named in view, each with the path of its base.
+// allow(may-not-terminate): each pass goes further into the record.
+pub fn groups_in_view(record: Sketch) -> List<(Size, Text)> {
+  var found = List<(Size, Text)>(), waiting: List<Place> = [Place.root(record)]
+  if record.groups.is_empty() { return found }
+  while waiting.pop() is some(place) {
+    for group in record.groups_around(place.at) { found.push((group, place.path)) }
+    for child in record.children(place.at).shown {
+      waiting.push(place.child(child.name, child.value, record))
+    }
+  }
+
+  found
+}
+
 // Fetches all of a value, and returns the group's values that it's in or that are in it. Partway
 // through a call, moves may have made it any number of levels deep.
 // allow(may-not-terminate): each pass goes further into the record.

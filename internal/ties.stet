@@ -10,6 +10,7 @@
 part ties_moves
 
 import json { Tree }
+import ./format { Label }
 import ./groups { Groups, Hint, Match }
 import ./piece { Id, ReadError }
 import ./pointer { InvalidPath }
@@ -271,8 +272,9 @@ pub fn Ties.plan<E>(self, edit record: Sketch, fetch: fn(Id) -> Text? fails E) -
 
     // Two groups' slots can't be merged without seeing them all.
     merging = stored.filter(numbers => numbers.size > 1).flat_map(numbers => numbers.keys())
-    for number in merging { record.dissolve(number, fetch) }
-    if not merging.is_empty() { continue }
+    in_the_way = merging + clashing(record, joined)
+    for number in in_the_way { record.dissolve(number, fetch) }
+    if not in_the_way.is_empty() { continue }
 
     var joining = Map<Ref, Size>()
     for (_, places) in found {
@@ -282,6 +284,22 @@ pub fn Ties.plan<E>(self, edit record: Sketch, fetch: fn(Id) -> Text? fails E) -
 
     return Plan { groups: joined, values, joining, linked }
   }
+}
+
+// The stored groups that have the label of one that's named around or inside them, or that may be.
+// The inner one would take the other's slots for its own. It only happens if the groups were made
+// under different hints, and one that's still hidden does no harm, since no slot has moved into it.
+fn clashing(record: Sketch, planned: Groups) -> List<Size> {
+  var named = Map<(Label, Text), Size?>()
+  for group in planned.all { named[(group.origin.hint, group.origin.base)] = none }
+  for (number, base) in survey.groups_in_view(record) {
+    named[(record.groups[number].label, base)] = number
+  }
+
+  named.filter_map(((label, base), inner) => {
+    outer = try pointer.ancestors(base).filter_map(path => named.get((label, Text(path)))).first()
+    inner else outer
+  })
 }
 
 // Returns each instance with those of its values that have been fetched and have no link, and then

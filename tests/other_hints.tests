@@ -50,3 +50,21 @@ test "nor does a move with the hints left out" {
   _ = store.apply(nesting)
   expect keeps_hints(store)
 }
+
+test "nor does a new group around hidden ones that have its label" {
+  orders = json.Tree.list(List.filled(9, order(30)))
+  own: List<List<Text>> = [["/orders/*/currency", "/orders/*/lines/*/price"]]
+  var store = Store(json.from_members([("currency", :text("EUR")), ("orders", orders)]), Rules {
+    limit: 700,
+    inseparable: own,
+  })
+
+  store.rules.inseparable = [["/currency", "/orders/*/status"]]
+  _ = store.apply([replacing("/orders/0/status", "1"), replacing("/orders/8/status", "2")])
+  expect reads_back(store)
+  expect store.pieces_for().count(id => store.bodies[id].contains(`{"$groups":{"0":`)) > 1
+
+  store.rules.inseparable = own
+  _ = store.apply([replacing("/orders/4/lines/9/price", "3")])
+  expect reads_back(store)
+}
