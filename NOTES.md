@@ -13,7 +13,7 @@
 7. A small edit rewrites few pieces, whether or not it touches inseparable fields. Made to a stored version, it also fetches few, however large the record is. A move ordinarily fetches and writes few, however large the value is. "Few" is an average.
 8. A version that an earlier copy of the package stored still reads back, whole or by path, and can be edited.
 9. After any number of edits, the pieces are about as full as a fresh split's, a path needs about as few, and no removed value lingers in them.
-10. Whatever hints I give to an edit, the call fails or its version reads back as the edited record, whole and by path.
+10. Whatever hints I give to an edit, the call fails or its version reads back as the edited record, whole and by path. A version's own hints are never refused as differing.
 
 ## Other rules
 - Every hint is binding.
@@ -33,6 +33,7 @@
 - Whatever the limit, a body is under 1 GiB, which is the most that the JSON parser reads.
 - Reading a path checks only the pieces that it needs, so damage elsewhere doesn't stop it.
 - A root id is trusted. Forged pieces under a forged root fail as `malformed` or read as some record, which may be far larger than they are.
+- Hints are the same only if they're the same paths in the same order. A call that fetches nothing isn't refused for its hints, and after a swap of the whole record, the version's own hints are that call's.
 - Edits apply in order, and all or nothing. The first that can't apply is the one that's named, and positions count from 0.
 - Only the final record of a list of edits is held to the limit, the depth and the hints.
 - An edit is refused only where a split would be, but may be accepted where one wouldn't: at a limit with barely room for links, or when a measure finds a group over the limit only in the order of its hints. A measure that finds a part larger than the whole may also refuse an edit that a split would accept.

@@ -1,5 +1,7 @@
+import codec
 import json { Tree }
-import ./splitter { Rules, Split }
+import sha256
+import ./splitter { Id, Rules, Split }
 
 pub fn parse(source: Str) -> Tree {
   json.parse_with(source, json.Options { max_depth: 1000 }).tree()
@@ -18,6 +20,18 @@ pub fn restored(split: Split) -> Text {
 pub fn filler(letter: Str, size: Size) -> Text { json.quote(letter.repeat(size - 2)) }
 
 pub fn bodies(split: Split) -> List<Text> { split.pieces.map((_, piece) => piece.body) }
+
+// The id and the body that a split's root had before roots kept a stamp of their hints.
+pub fn unstamped_root(split: Split) -> (Id, Text) {
+  var body = split.pieces[split.root].body
+  if body.starts_with(`{"$groups":{},"hints":`) {
+    inner = body.cut_text(`"in":`).1 else panic("it's around the record")
+    body = inner.trim_suffix("}")
+    if body.strip_prefix(`{"$link":"`) is some(link) { body = split.pieces[Id(link[..64])].body }
+  }
+
+  (Id(codec.hex(sha256.sha256(body))), body)
+}
 
 // The pieces that these edits write in all, if each is made to the unedited record.
 pub fn writes(record: Tree, edits: [Tree], rules: Rules) -> Int {

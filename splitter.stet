@@ -51,7 +51,8 @@ pub fn split(record: Tree, rules: Rules) -> Split fails Refusal | InvalidPath {
   }
 
   if not nests_within(record, max_depth) { fail :too_deep }
-  (root, pile) = cutter.cut_record(record, groups.find(record, rules.inseparable), rules)
+  (root, pile) =
+    cutter.cut_record(record, groups.find(record, rules.inseparable), rules, rules.stamp())
   version = Split { root, pieces: pile.pieces }
 
   // The caller may be about to delete its only other copy, so a bug here has to be loud.
@@ -152,8 +153,9 @@ pub fn pieces_for<E>(root: Id, path: Str, fetch: fn(Id) -> Text? fails E) -> Lis
 pub data Edited { root: Id, write: List<Piece> }
 
 // Makes edits to a stored version, each to the result of the last, and fetches only the pieces that
-// they need. `rules` have to be the ones that the version was made with. No piece that was fetched,
-// or whose id is in `stored`, is written again.
+// they need. `rules` have to be the ones that the version was made with, and other hints are
+// refused if it shows them. No piece that was fetched, or whose id is in `stored`, is written
+// again.
 pub fn apply<E>(
   root: Id,
   changes: [Edit],
@@ -175,7 +177,7 @@ pub fn apply<E>(
   }
 
   if changes.is_empty() { return Edited { root, write: [] } }
-  var record = Sketch(root), tied = Ties(rules.inseparable)
+  var record = Sketch(root), tied = Ties(rules)
   for position, change in changes { edits.apply(edit record, edit tied, change, position, fetch) }
   if changes.all(change => change.stays_put()) { return Edited { root, write: [] } }
   if not record.is_shallow_enough(fetch) { fail Refusal.too_deep }

@@ -1,5 +1,6 @@
 import ./helpers {
   bodies, filler, numbers, object_of, order_lines, order_of, parse, prices, restored, split_json,
+  unstamped_root,
 }
 
 test "a record that fits is one piece, and one byte less is too little" {
@@ -207,9 +208,19 @@ fn split_keeping(source: Str, limit: Int, hint: List<Text>) -> Split {
   split(parse(source), Rules { limit, inseparable: [hint] })
 }
 
-test "inseparable fields cost nothing if they'd be together anyway" {
+test "inseparable fields cost only a stamp if they'd be together anyway" {
   record = `{"id":7,"log":` + numbers(1000) + `,"meta":{"version":3}}`
-  expect split_keeping(record, 1000, ["/id", "/meta/version"]).root == split_json(record, 1000).root
+  cut = split_keeping(record, 1000, ["/id", "/meta/version"])
+  plain = split_json(record, 1000)
+  expect unstamped_root(cut).0 == plain.root and cut.pieces.size == plain.pieces.size
+}
+
+test "the stamp takes a piece of its own if it has to, and is never a reason to refuse" {
+  (size, limit, count, is_stamped) =
+    each((137, 200, 1, true), (138, 200, 2, true), (139, 139, 2, true), (138, 138, 1, false))
+  cut = split_keeping(filler("x", size), limit, ["/a", "/b"])
+  expect restored(cut) == filler("x", size) and cut.pieces.size == count
+  expect cut.pieces[cut.root].body.contains(`"hints"`) == is_stamped
 }
 
 test "inseparable fields that a cut would part move out together" {
@@ -236,11 +247,11 @@ fn spread_out() -> Text {
 
 test "more than two inseparable fields leave slots, and their piece is named once" {
   cut = split_keeping(spread_out(), 500, ["/2/0", "/1/0", "/0/0"])
-  [line, group, root] = bodies(cut) else panic("expected three pieces")
+  [line, group, _] = bodies(cut) else panic("expected three pieces")
   expect line == `[[{"$slot":0},` + filler("x", 300) + "]]" and group == "[1,2,3]"
 
   range = `{"$range":"` + cut.pieces.keys()[0] + `","count":1,"slots":{"0":1}}`
-  expect root
+  expect unstamped_root(cut).1
     == `{"$groups":{"0":"` + cut.pieces.keys()[1] + `"},"in":[` + [range; 3].join(",") + "]}"
 }
 
@@ -313,8 +324,9 @@ test "the same record always gets the same root" {
   names = List.filled_by(100, at => "${at * 7 % 100}")
   record =
     `{"list":` + numbers(500) + `,"map":` + object_of(names) + `,"text":` + filler("t", 900) + "}"
-  expect split_keeping(record, 400, ["/list/0", "/list/499"]).root
-    == "44e92dd45a2239301482ba1d4bbbb0d889eefc377d2c4c3ce5cbfeb027866642"
+  cut = split_keeping(record, 400, ["/list/0", "/list/499"])
+  expect cut.root == "abfcc3e4b729aa6d865ee2a2fbf9b537232d4e5e9e947d2609063067100b7e32"
+  expect unstamped_root(cut).0 == "44e92dd45a2239301482ba1d4bbbb0d889eefc377d2c4c3ce5cbfeb027866642"
 }
 
 test "a refusal names a few of its paths" {

@@ -51,12 +51,13 @@ fn Entry.salt(self) -> u64 {
 }
 
 // Returns the root's id, and all of the pieces.
-pub fn cut_record(record: Tree, groups: Groups, rules: Rules) -> (Id, Pile) fails Refusal {
+pub fn cut_record(record: Tree, groups: Groups, rules: Rules, stamp: Text?) -> (Id, Pile)
+    fails Refusal {
   claim if succeeds {
     every _, piece in result.1.pieces { rules.measure(piece.body) <= rules.limit }
   }
 
-  cut_by(groups, rules, is_edit: false, cutter => cutter.cut(record, ""))
+  cut_by(groups, rules, stamp, is_edit: false, cutter => cutter.cut(record, ""))
 }
 
 // The same, where `cut_root` cuts the record until the rest would fit in a piece.
@@ -69,6 +70,7 @@ pub fn cut_record(record: Tree, groups: Groups, rules: Rules) -> (Id, Pile) fail
 pub fn cut_by(
   groups: Groups,
   rules: Rules,
+  stamp: Text?,
   is_edit: Bool,
   cut_root: fn(edit Cutter) -> Draft fails Refusal,
 ) -> (Id, Pile) fails Refusal {
@@ -81,7 +83,7 @@ pub fn cut_by(
     var cutter = Cutter { pile: Pile(rules), groups }
     root = {
       for group in apart { cutter.set_apart(group, may_use_slots, is_edit) }
-      cutter.store(cut_root(edit cutter), "")
+      cutter.store_root(cut_root(edit cutter), stamp)
     } catch refusal {
       if cutter.slotted.is_empty() { fail refusal }
       may_use_slots = false
@@ -92,6 +94,16 @@ pub fn cut_by(
     if cutter.scattered.is_empty() { return (root, cutter.pile) }
     apart.add_all(cutter.scattered)
   }
+}
+
+// The stamp goes around the record, or else in a piece of its own. It never changes the cuts, and
+// is left out if there's no room even for that.
+fn Cutter.store_root(edit self, record: Draft, stamp: Text?) -> Id fails Refusal {
+  hash = stamp else return @store(record, "")
+  stamped = Draft { text: format.stamped(hash, record.text), marks: record.marks }
+  if @fits(stamped.text) { return @store(stamped, "") }
+  unstamped = @store(record, "")
+  @add_piece(format.stamped(hash, format.link(unstamped, []))) else unstamped
 }
 
 fn Cutter.set_apart(edit self, number: Size, may_use_slots: Bool, is_edit: Bool) fails Refusal {

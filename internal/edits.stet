@@ -3,6 +3,7 @@
 import json { Tree }
 import ./piece { Id, ReadError }
 import ./pointer
+import ./rules { Refusal }
 import ./sketch { Key, Ref, Sketch }
 import ./ties { Crossing, Shift, Ties }
 
@@ -38,7 +39,7 @@ pub fn apply<E>(
   change: Edit,
   position: Size,
   fetch: fn(Id) -> Text? fails E,
-) fails E | ReadError | InvalidEdit {
+) fails E | ReadError | InvalidEdit | Refusal {
   match change {
     :replace(path, value) => act(edit record, edit ties, :replace, path, value, position, fetch)
     :add(path, value) => act(edit record, edit ties, :add, path, value, position, fetch)
@@ -55,15 +56,17 @@ fn act<E>(
   new_value: read Tree?,
   position: Size,
   fetch: fn(Id) -> Text? fails E,
-) fails E | ReadError | InvalidEdit {
+) fails E | ReadError | InvalidEdit | Refusal {
   invalid = InvalidEdit { position, path }
   steps = pointer.parse(path) catch _ { fail invalid }
   if steps.is_empty() {
+    // Nothing of the old version is left, so this is a split under the call's hints.
     _ = record.detach(sketch.root)
+    record.stamp = ties.stamp
     return record.set(sketch.root, new_value else fail invalid)
   }
 
-  site = find(edit record, steps, action, fetch) else fail invalid
+  site = find(edit record, ties, steps, action, fetch) else fail invalid
   crossings = site.untie(edit record, ties, fetch)
   if not site.is_new and crossings.is_empty() and site.key is :index(index) {
     record.forget_lone_item(site.parent, index, fetch)
@@ -91,7 +94,7 @@ fn move<E>(
   to: Str,
   position: Size,
   fetch: fn(Id) -> Text? fails E,
-) fails E | ReadError | InvalidEdit {
+) fails E | ReadError | InvalidEdit | Refusal {
   bad_source = InvalidEdit { position, path: from }
   bad_destination = InvalidEdit { position, path: to }
   from_steps = pointer.parse(from) catch _ { fail bad_source }
@@ -102,7 +105,7 @@ fn move<E>(
     return
   }
 
-  source = find(edit record, from_steps, :remove, fetch) else fail bad_source
+  source = find(edit record, ties, from_steps, :remove, fetch) else fail bad_source
   if from == to { return }
   to_steps = pointer.parse(to) catch _ { fail bad_destination }
   if to_steps.first_items(from_steps.size) == from_steps { fail bad_destination }
@@ -119,7 +122,7 @@ fn move<E>(
     return record.open(:value(sketch.root), fetch)
   }
 
-  site = find(edit record, to_steps, :add, fetch) else fail bad_destination
+  site = find(edit record, ties, to_steps, :add, fetch) else fail bad_destination
   crossings = site.untie(edit record, ties, fetch)
   target = site.place(edit record, fetch)
   ties.arrive(edit record, moved, target, site.steps + [site.step], crossings, fetch)
@@ -132,14 +135,19 @@ fn move<E>(
 // Where an action applies. `steps` lead to the parent, and `step` goes on from there.
 data Site { steps: List<Text>, step: Text, parent: Ref, key: Key, is_new: Bool, shifted: Shift? }
 
-// Returns none if the action can't apply at this path.
+// Returns none if the action can't apply at this path. Every edit that needs anything of the stored
+// version starts here.
 fn find<E>(
   edit record: Sketch,
+  ties: Ties,
   path: [Text],
   action: Action,
   fetch: fn(Id) -> Text? fails E,
-) -> Site? fails E | ReadError {
+) -> Site? fails E | ReadError | Refusal {
   require not path.is_empty()
+
+  record.enter(sketch.root, fetch)
+  if record.stamp is not none and record.stamp != ties.stamp { fail Refusal.hints_differ }
 
   steps = path[..path.size - 1]
   last = path[path.size - 1]

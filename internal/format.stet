@@ -9,6 +9,9 @@
 //     VALUE, in which each slot with one of these labels is filled from the list that piece ID
 //     holds, which is a group of inseparable values. A label is a number. If groups with the same
 //     label nest, a slot is the innermost one's.
+//   {"$groups":{},"hints":STAMP,"in":VALUE}
+//     Only around a whole record. VALUE, which was cut under the hints that STAMP is a hash of. It's
+//     spelled as a "$groups" so that an earlier copy, which ignores "hints", can still read it.
 //   {"$slot":LABEL}
 //     The group's next value, counting the slots in the order that they're stored. A slot says
 //     neither the group's id nor a position, so it stays the same when the group changes.
@@ -47,6 +50,7 @@ pub type Node =
   | link(Id, SlotCounts)
   | item_link(Id, Size)
   | with_groups(groups: List<(Label, Id)>, inner: Frozen<Node>)
+  | stamped(stamp: Text, inner: Frozen<Node>)
   | slot(Label)
   | range(Box<Range>)
   | wide_object(members: List<Node>, order: Node?)
@@ -67,6 +71,7 @@ pub fn Node.targets(self) -> List<Id> {
     :list(entries) | :long_text(entries) => entries.flat_map(entry => entry.targets())
     :object(members) => members.flat_map(((_, value)) => value.targets())
     :with_groups(groups, inner) => groups.map(((_, id)) => id) + inner.value.targets()
+    :stamped(_, inner) => inner.value.targets()
     :wide_object(members, order) =>
       members.flat_map(entry => entry.targets()) + (order?.targets() else [])
   }
@@ -133,6 +138,10 @@ pub fn with_groups(groups: Map<Label, Id>, value: Str) -> Text {
   "\{\"$groups\":{ids.finish()},\"in\":{value}}"
 }
 
+pub fn stamped(stamp: Str, record: Str) -> Text {
+  "\{\"$groups\":\{},\"hints\":{json.quote(stamp)},\"in\":{record}}"
+}
+
 pub fn slot(label: Label) -> Text { json.object().put("$slot", label).finish() }
 
 pub fn range(id: Id, count: Size, from: Text?, slots: [(Label, Size)]) -> Text {
@@ -181,6 +190,7 @@ pub fn encode(node: Node) -> Text {
     :link(id, slots) => link(id, slots)
     :item_link(id, item) => item_link(id, item)
     :with_groups(groups, inner) => with_groups(Map.of_pairs(groups), encode(inner.value))
+    :stamped(stamp, inner) => stamped(stamp, encode(inner.value))
     :slot(label) => slot(label)
     :range(marker) => range(marker.id, marker.count, marker.from, marker.slots)
     :wide_object(members, order) =>
@@ -232,11 +242,12 @@ fn decode_marker(name: Str, source: json.Node) -> Node {
     "$link" if source.get("item") is some(item) =>
       :item_link(decode_id(source.at(name)), decode_size(item))
     "$link" => :link(decode_id(source.at(name)), decode_slots(source))
+    "$groups" if source.get("hints") is some(stamp) => :stamped(stamp.text(), decode_inner(source))
     "$groups" => :with_groups(
       groups: source.at(name)
         .entries()
         .map(entry => (decode_label(entry.name), decode_id(entry.value))),
-      inner: Frozen.of(decode_node(source.get("in") else fail ReadError.malformed)),
+      inner: decode_inner(source),
     )
     "$slot" => :slot(decode_size(source.at(name)))
     "$range" => :range(Box.of(Range {
@@ -252,6 +263,10 @@ fn decode_marker(name: Str, source: json.Node) -> Node {
     "$text" => :long_text(decode_list(source.at(name)))
     else => fail ReadError.malformed
   }
+}
+
+fn decode_inner(marker: json.Node) -> Frozen<Node> {
+  Frozen.of(decode_node(marker.get("in") else fail ReadError.malformed))
 }
 
 fn decode_slots(link: json.Node) -> SlotCounts {

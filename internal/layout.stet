@@ -96,6 +96,7 @@ fn layout_of(stored: Stored, groups: Map<Label, Layout>, shelf: Shelf) -> Layout
       for (label, id) in named { within[label] = layout_of_group(id, shelf) }
       layout_of(Stored { node: inner.value, piece }, within, shelf)
     }
+    :stamped(_, inner) => layout_of(Stored { node: inner.value, piece }, groups, shelf)
     :list(entries) =>
       :items(flatten(entries, piece, shelf).map(item => layout_of(item, groups, shelf)))
     :object(members) => {

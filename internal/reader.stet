@@ -89,6 +89,7 @@ fn Reader.follow<E>(
 
       @follow(inner, fetch)
     }
+    :stamped(_, inner) => @follow(inner, fetch)
     else => node
   }
 }
@@ -148,6 +149,7 @@ fn count_slots(node: Node, edit counts: Map<Label, Size>) fails ReadError {
       count_slots(entry, edit counts)
     }
     :object(members) => for (_, value) in members { count_slots(value, edit counts) }
+    :stamped(_, inner) => count_slots(inner.value, edit counts)
     :with_groups(groups, inner) => {
       var inside = slots_in(inner.value)
       for (label, _) in groups { _ = inside.swap_remove(label) }
@@ -170,7 +172,7 @@ fn Reader.child<E>(edit self, node: Node, step: Str, fetch: fn(Id) -> Text? fail
 
   match node {
     :scalar(_) | :long_text(_) => none
-    :link(_, _) | :with_groups(_, _) =>
+    :link(_, _) | :with_groups(_, _) | :stamped(_, _) =>
       @child(@follow(Frozen.of(copy node), fetch).value, step, fetch)
     :slot(label) => @child(@open_slot(label, fetch), step, fetch)
     :item_link(id, item) => @child(@open_item(id, item, fetch), step, fetch)
@@ -245,7 +247,7 @@ fn Reader.expand<E>(edit self, node: Node, fetch: fn(Id) -> Text? fails E) -> Tr
 
   match node {
     :scalar(value) => value
-    :link(_, _) | :with_groups(_, _) => {
+    :link(_, _) | :with_groups(_, _) | :stamped(_, _) => {
       entered = @outer_cursors.size
       value = @expand(@follow(Frozen.of(copy node), fetch).value, fetch)
       @leave_groups(entered)

@@ -53,7 +53,7 @@ pub fn cut<E>(
   loop {
     plan = ties.plan(edit record, fetch)
     var needs = List<Need>()
-    version = cutter.cut_by(plan.groups, rules, is_edit: true, cutter => {
+    version = cutter.cut_by(plan.groups, rules, record.stamp, is_edit: true, cutter => {
       var recutter = Recutter { record, plan }
       root = recutter.cut(edit cutter, sketch.root, "")
       for links in plan.linked {
@@ -89,14 +89,14 @@ pub fn cut<E>(
   }
 
   whole = record.value_of(sketch.root, fetch)
-  cutter.cut_record(whole, groups.find(whole, rules.inseparable), rules)
+  cutter.cut_record(whole, groups.find(whole, rules.inseparable), rules, record.stamp)
 }
 
 // Whether a split would be refused too. At a tight limit, it may find room by cutting in other
 // places, or by doing without slots.
 fn is_final(refusal: Refusal, edit record: Sketch) -> Bool {
   match refusal {
-    :inseparable(_) | :too_deep => true
+    :inseparable(_) | :too_deep | :hints_differ => true
     :no_room_for_links(_) => false
     :too_large(path) => {
       steps = pointer.steps_of(path)

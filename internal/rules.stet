@@ -1,6 +1,8 @@
-// What a caller asks of a split, and the ways in which one is refused.
+// What a caller asks of a split, and the ways in which a split or an edit is refused.
 
+import codec
 import json { Tree }
+import sha256
 
 // How many levels of lists and objects a record may have. Splitting and reading recurse, so the
 // limit comes from the stack.
@@ -28,6 +30,8 @@ pub type Refusal =
   | no_room_for_links(path: Text)
   // The record is nested more than `max_depth` levels deep.
   | too_deep
+  // An edit wasn't given the hints that its version was split with, in the same order.
+  | hints_differ
 
 pub Refusal is Shown {
   fn text(self) -> Text {
@@ -40,6 +44,7 @@ pub Refusal is Shown {
       :too_large(path) => "the value at {json.quote(path)} can't be cut to fit the limit"
       :no_room_for_links(path) => "the limit is too small for the links at {json.quote(path)}"
       :too_deep => "the record is nested more than {max_depth} levels deep"
+      :hints_differ => "the hints differ from those that the record was split with"
     }
   }
 }
@@ -49,6 +54,13 @@ fn byte_size(body: Str) -> Int { body.size }
 // A body that's too long for the JSON parser could never be read back, whatever the limit is.
 pub fn Rules.fits(self, body: Str) -> Bool {
   body.size <= json.max_size and @measure(body) <= @limit
+}
+
+// What a version's root keeps of its hints, if it has any, so that an edit can tell others from
+// them.
+pub fn Rules.stamp(self) -> Text? {
+  if @inseparable.is_empty() { return none }
+  codec.hex(sha256.sha256(json.encode(@inseparable))[..16])
 }
 
 pub fn nests_within(value: Tree, levels: Int) -> Bool {

@@ -83,6 +83,8 @@ pub type Lookup = found(Ref) | absent | hidden(Hidden)
 pub type Sketch {
   pub readonly reader: Reader,
   pub readonly parts: List<Part>,
+  // What the root says of the record's hints, once it has been fetched.
+  pub stamp: Text? = none,
   pub readonly stretches: List<Stretch> = [],
   pub readonly groups: List<SlotGroup> = [],
   groups_by_base: Map<Ref, List<Size>> = Map(),
@@ -196,7 +198,11 @@ fn Sketch.load(edit self, at: Ref, node: Node, edit source: Source) fails ReadEr
 
       for span in outer { source.left[@groups[span.group].label] = span }
     }
-    :scalar(_) | :range(_) => fail :malformed
+    :stamped(stamp, inner) if at == root => {
+      @stamp = stamp
+      @load(at, inner.value, edit source)
+    }
+    :scalar(_) | :range(_) | :stamped(_, _) => fail :malformed
   }
 }
 

@@ -14,11 +14,13 @@ import ./format { Label }
 import ./groups { Groups, Hint, Match }
 import ./piece { Id, ReadError }
 import ./pointer { InvalidPath }
+import ./rules { Rules }
 import ./sketch { Ref, Sketch }
 import ./survey { Holder, Place, Survey }
 
 pub type Ties {
   hints: List<Hint>,
+  pub readonly stamp: Text?,
   // For each hint, the first of its twins, which may be itself. Twins ask the same of different
   // places, so a group may move from one to another, and keep its label.
   kinds: List<Size>,
@@ -27,9 +29,9 @@ pub type Ties {
   settled: Map<(Size, Ref), Size?> = Map(),
 }
 
-pub fn Ties.new(hints: [List<Text>]) -> Ties fails InvalidPath {
-  parsed = groups.parse(hints)
-  Ties { hints: parsed, kinds: kinds_of(parsed) }
+pub fn Ties.new(rules: Rules) -> Ties fails InvalidPath {
+  hints = groups.parse(rules.inseparable)
+  Ties { hints, stamp: rules.stamp(), kinds: kinds_of(hints) }
 }
 
 // One place where a hint applies.

@@ -184,6 +184,33 @@ fn try_tied_prices() {
   _ = accepted.prices()
 }
 
+// The same version, as a copy of the package stored it before roots kept a stamp of their hints.
+fn Version.unstamped(take self, root: Id) -> Version {
+  inner = @bodies[@root].cut_text(`"in":`).1 else panic("the stamp is around the record")
+  @bodies[root] = inner.trim_suffix("}")
+  @root = root
+  self
+}
+
+fn try_stamp() {
+  items = lines(20_000)
+  rules = Rules { limit: 64_000, inseparable: [["/currency", "/lines/*/price"]] }
+  stamped = Version(order(items), rules)
+  earlier = stamped.unstamped("79a7d8d587a1d95b5e1bfa5014fce27575a8054bf02f4bac090b674089195112")
+  var paid = order(items)
+  _ = paid.put("status", :text("paid"))
+  for stored in [stamped, earlier] {
+    stored.edited("status", [:replace("/status", :text("paid"))], 2, 2).expect_record(paid)
+    _ = stored.edit_lines(items, :price(10_000), 4, 3)
+  }
+
+  plain = splitter.split(order(lines(100_000)), Rules { limit: 64_000 })
+  check(
+    plain.root == "4d6728c328017e3f4373c2ab4baf133bf70aa96f6a7388835ebc5545feb2ec42",
+    "a split without hints has changed",
+  )
+}
+
 fn try_users() {
   names = List.filled_by(30_000, at => "u{at}")
   users = json.from_members(List.filled_by(names.size, at => (names[at][..], line(at))))
@@ -308,6 +335,7 @@ fn main() {
   try_long_order([])
   try_long_order([["/lines/*/sku", "/lines/*/price"]])
   try_tied_prices()
+  try_stamp()
   try_users()
   try_moves_in_long_order()
   try_closing_an_order()

@@ -3,7 +3,7 @@
 
 import json { Tree }
 import splitter { Edit, Id, Rules, Split }
-import ../helpers { parse }
+import ../helpers { parse, unstamped_root }
 
 // Returns none if the edit can't apply.
 pub fn edited(take record: Tree, change: Edit) -> Tree? {
@@ -96,6 +96,16 @@ pub fn Store.new(take record: Tree, take rules: Rules) -> Store {
   cut = splitter.split(record, rules)
   bodies = Map.of(cut.pieces.values(), piece => (piece.id, piece.body))
   Store { rules, bodies, root: cut.root, record }
+}
+
+// The same, as a copy of the package stored it before roots kept a stamp of their hints.
+pub fn Store.unstamped(take record: Tree, take rules: Rules) -> Store {
+  (root, body) = unstamped_root(splitter.split(record, rules))
+  var store = Store(record, rules)
+  _ = store.bodies.swap_remove(store.root)
+  store.bodies[root] = body
+  store.root = root
+  store
 }
 
 // Makes the edits in one call, stores the result, and checks what every call promises of its

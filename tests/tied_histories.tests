@@ -136,8 +136,8 @@ fn Shape.hints(self, record: Tree, edit maker: Maker) -> List<List<Text>> {
 }
 
 // Makes a series of calls, each with the split's own hints or with any mix of those and others.
-fn try_any_hints(edit store: Store, edit maker: Maker, shape: Shape) {
-  own = copy store.rules.inseparable
+fn try_any_hints(edit store: Store, edit maker: Maker, shape: Shape, take is_stamped: Bool) {
+  var own = copy store.rules.inseparable
   mix: Mix = if shape == :ledgers { :shallow_moves } else { :moves }
   for _ in 0..8 {
     var hints = own + shape.hints(store.record, edit maker)
@@ -149,12 +149,20 @@ fn try_any_hints(edit store: Store, edit maker: Maker, shape: Shape) {
     for _ in 0..1 + maker.rng.below(4) {
       change = next_edit(record, own + hints, edit maker, mix)
       record = edited(record, change) else continue
-      changes.push(change)
+      if change != :move("", "") { changes.push(change) }
     }
 
+    [first, ..] = changes else continue
+    must_refuse = is_stamped and store.rules.inseparable != own and not swaps_record(first)
     _ = store.apply(changes) catch Refusal(refusal) {
-      expect store.rules.inseparable != own or not "{refusal}".contains("the hints differ")
+      expect (refusal == :hints_differ) == must_refuse
       continue
+    }
+
+    expect not must_refuse
+    if changes.any(change => swaps_record(change)) {
+      own = store.rules.inseparable
+      is_stamped = not own.is_empty()
     }
 
     expect store.is_right()
@@ -165,18 +173,30 @@ fn try_any_hints(edit store: Store, edit maker: Maker, shape: Shape) {
   }
 }
 
+fn swaps_record(change: Edit) -> Bool { change is :replace("", _) | :add("", _) }
+
+type Origin = split_with_hints | split_without | earlier_copy
+
 test "whatever hints each call is given, it's refused or its version reads back" (
   seed: u64,
   limit: Limit,
   shape: Shape,
-  has_hints: Bool,
+  origin: Origin,
 ) {
   set_time_limit(120s)
   var maker = Maker(seed)
   record = shape.record(edit maker)
-  inseparable = if has_hints { shape.hints(record, edit maker) } else { [] }
-  var store = Store(record, Rules { limit, inseparable }) catch _ { return }
-  try_any_hints(edit store, edit maker, shape)
+  inseparable = if origin == :split_without { [] } else { shape.hints(record, edit maker) }
+  rules = Rules { limit, inseparable }
+  var store = (if origin == :earlier_copy {
+    Store.unstamped(record, rules)
+  } else {
+    Store(record, rules)
+  }) catch _ {
+    return
+  }
+
+  try_any_hints(edit store, edit maker, shape, is_stamped: origin == :split_with_hints)
 }
 
 test "an edit reports whichever piece it fetches that's missing or damaged" (
