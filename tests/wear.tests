@@ -1,6 +1,7 @@
 // After many edits, a version's pieces are about as full as a fresh split's, and its paths as
 // short.
 
+import gzip
 import json { Tree }
 import random
 import splitter { Edit, Rules }
@@ -101,6 +102,64 @@ test "inseparable values go back to their places once nothing parts them" {
   }
 
   expect_little_wear(store, line_paths(30))
+}
+
+// Each finds some values far smaller than others with as many bytes.
+type Measure = characters | escaped | compressed | compressed_with_key | compressed_blocks
+
+fn size_by(body: Str, measure: Measure) -> Int {
+  match measure {
+    :characters => body.char_count()
+    :escaped => body.size + 3 * body.count("<")
+    :compressed => gzip.compress(body).size
+    :compressed_with_key => gzip.compress(body).size + 400
+    :compressed_blocks => gzip.compress(body).size.round_up(1000)
+  }
+}
+
+// A string of about this many bytes, which the measure finds large or else small. It starts with a
+// random number, since a split of equal values would use one piece for many ranges.
+fn value_for(measure: Measure, is_large: Bool, size: Size, edit rng: random.Rng) -> Tree {
+  :text(
+    "{rng.below(100)}" + match measure {
+      :characters => if is_large { "x".repeat(size) } else { "😀".repeat(size / 4) }
+      :escaped => (if is_large { "<" } else { "x" }).repeat(size)
+      _ if is_large => List.filled_by(size, _ => rng.below(36).to_radix(36)).join("")
+      else => "*".repeat(size)
+    }
+  )
+}
+
+type Growth = Int where -4 <= it <= 4
+
+test "whatever the measure, values that shrink or grow by it wear little" (
+  seed: u64,
+  measure: Measure,
+  pattern: Pattern,
+  growth: Growth,
+  is_wide: Bool,
+  is_one_call: Bool,
+) {
+  set_time_limit(120s)
+  var rng = random.new(seed), record = if is_wide { json.from_members([]) } else { Tree.list([]) }
+  starts_large = rng.below(4) > 0
+  names = List.filled_by(100, at => if is_wide { at.zero_pad(2) } else { "{at}" })
+  for name in names {
+    value = value_for(measure, starts_large, 100, edit rng)
+    _ = if is_wide { record.put(name, value) } else { record.push(value) }
+  }
+
+  // Some of the values may be left as they were.
+  paths = names.map(name => "/{name}")
+  var left = copy paths, changes = List<Edit>()
+  for _ in 0..min(50 + rng.below(100), paths.size) {
+    path = left.remove(position(pattern, left.size, edit rng))
+    changes.push(:replace(path, value_for(measure, not starts_large, 100 + growth, edit rng)))
+  }
+
+  var store = Store(record, Rules { limit: 1000, measure: size_by(_, measure) })
+  for call in changes.chunks(if is_one_call { changes.size } else { 1 }) { _ = store.apply(call) }
+  expect_little_wear(store, paths)
 }
 
 fn chained(body: Str) -> Int {
