@@ -12,7 +12,7 @@
 6. After an edit, I'm never told to rewrite a piece that I say I have or that was just fetched, or to delete one that a version I keep needs.
 7. A small edit rewrites few pieces, whether or not it touches inseparable fields. Made to a stored version, it also fetches few, however large the record is. A move ordinarily fetches and writes few, however large the value is. "Few" is an average.
 8. A version that an earlier copy of the package stored still reads back, whole or by path, and can be edited.
-9. After any number of edits, the pieces are about as full as a fresh split's, a path needs about as few, and no removed value lingers in them.
+9. After any number of edits, the pieces are about as full as a fresh split's by my own measure, a path needs about as few, and no removed value lingers in them.
 10. Whatever hints I give to an edit, the call fails or its version reads back as the edited record, whole and by path. A version's own hints are never refused as differing.
 
 ## Other rules

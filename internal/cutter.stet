@@ -389,19 +389,33 @@ fn Cutter.is_large(self, value: Draft) -> Bool {
     and @is_smaller(draft.link(Piece(value.text).id, value).text, value.text)
 }
 
-// Whether a body fills more than one of so many shares of a piece. A measure may count a long key,
-// or a whole block, for even the smallest body. A size then says little, so it takes copies to
-// tell.
+// Whether a body fills more than one of so many shares of a piece. If the measure is coarse, it
+// takes copies to tell.
 pub fn Cutter.fills_one_in(self, shares: Int, body: Str) -> Bool {
   require shares > 0
 
-  share = @pile.rules.limit / shares
-  @size(body) > share
-    and (@size("0") <= share / 2 or not @fits(format.list(List.filled(shares, body))))
+  @size(body) > @pile.rules.limit / shares
+    and not (@is_coarse(shares) and @fits(format.list(List.filled(shares, body))))
 }
 
-// Bytes break a tie, or a measure in whole blocks would never see what a link saves.
-fn Cutter.is_smaller(self, a: Str, b: Str) -> Bool { (@size(a), a.size) < (@size(b), b.size) }
+// A measure may count a long key, or a whole block, for even the smallest body. A size then says
+// little about one of so many shares of a piece.
+fn Cutter.is_coarse(self, shares: Int) -> Bool {
+  require shares > 0
+
+  @size("0") > @pile.rules.limit / shares / 2
+}
+
+// Whether a body is smaller than it was, or has changed by less than a coarse measure can show.
+pub fn Cutter.may_have_shrunk(self, before: Str, body: Str) -> Bool {
+  body != before and (@is_smaller(body, before) or @is_coarse(2) and @size(body) == @size(before))
+}
+
+fn Cutter.is_smaller(self, a: Str, b: Str) -> Bool { @weight(a) < @weight(b) }
+
+// A body's size by the caller's measure. Bytes break a tie, or a measure in whole blocks would
+// never see what a link saves.
+pub fn Cutter.weight(self, body: Str) -> i128 { i128(@size(body)) * json.max_size + body.size }
 
 // Gives a value a piece to itself, and returns the link that replaces it.
 fn Cutter.move_out(edit self, value: Draft, path: Str) -> Draft fails Refusal {

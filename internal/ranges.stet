@@ -15,7 +15,8 @@ pub type Place =
   | inline
   // The only entry is the link to a range that hasn't been fetched.
   | closed(StretchRef)
-  | opened(stored_size: Size)
+  // It has no stored body if its only item was replaced without being fetched.
+  | opened(stored: Text?)
 
 // Returns the entries of a piece that has these slices. A range that no longer fits, or has shrunk
 // to half a piece, pools its entries with the slices on each side. If any of those are closed, it
@@ -57,9 +58,11 @@ pub fn balance(edit cutter: Cutter, slices: [Slice], path: Str) -> (List<Entry>,
 }
 
 fn Slice.is_unfit(self, cutter: Cutter) -> Bool {
-  :opened(stored_size) = @place else return false
+  :opened(stored) = @place else return false
   body = body_of(@entries)
-  not cutter.fits(body) or body.size < stored_size and not cutter.fills_one_in(2, body)
+  if not cutter.fits(body) { return true }
+  if stored is some(before) and not cutter.may_have_shrunk(before, body) { return false }
+  not cutter.fills_one_in(2, body)
 }
 
 fn body_of(entries: [Entry]) -> Text { format.list(entries.map(entry => entry.draft.text[..])) }
@@ -109,14 +112,22 @@ fn move_items(edit cutter: Cutter, entries: [Entry], path: Str) -> List<Entry> f
   })
 }
 
-// Items are shared out by their size, which keeps pieces full. Ranges go by how many items they
-// stand for, which keeps paths short even where only two links fit in a piece.
+// Items are shared out by the caller's measure, which keeps pieces full. Ranges go by how many
+// items they stand for, which keeps paths short even where only two links fit in a piece.
 fn divide(edit cutter: Cutter, entries: [Entry], path: Str) -> List<Entry> fails Refusal {
   var sequence = Sequence()
   for entry in entries { sequence.push("{entry.draft.text},") }
   has_ranges = entries.any(entry => entry.is_range())
-  weights = entries.map(entry => if has_ranges { entry.count } else { entry.draft.text.size })
-  sequence.divide_evenly(weights, run => cutter.fits(list_of(sequence, run))).flat_map(run => {
+  runs = sequence.divide_evenly(
+    run => if has_ranges {
+      entries[run.from..run.to].sum(entry => i128(entry.count))
+    } else {
+      cutter.weight(list_of(sequence, run))
+    },
+    run => cutter.fits(list_of(sequence, run)),
+  )
+
+  runs.flat_map(run => {
     inside = entries[run.from..run.to]
     if may_be_too_deep(inside) { copy inside } else { as_range(edit cutter, inside, path) }
   })

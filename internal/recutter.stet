@@ -268,7 +268,7 @@ fn Recutter.entries(
         place: Place = match record.stretches[next].contents {
           :items(_) => :inline
           :closed(_, _) => :closed(next)
-          :opened(_, stored_size) => :opened(stored_size)
+          :opened(_, stored) => :opened(stored)
         }
 
         if place != :inline or not entries.is_empty() { slices.push(Slice { entries, place }) }

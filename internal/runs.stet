@@ -87,33 +87,46 @@ pub fn Sequence.divide(self, fits: fn(Run) -> Bool) -> List<Run> {
   runs
 }
 
-// Divides it into about as few runs as will fit, each with about the same weight. `weights` has one
-// for each entry.
+// Divides it into about as few runs as will fit, each with about the same weight. A run's weight
+// needn't be the sum of its entries', as a compressed size isn't.
 // allow(may-not-terminate): a run is either finished or replaced by two shorter ones.
-pub fn Sequence.divide_evenly(self, weights: [Int], fits: fn(Run) -> Bool) -> List<Run> {
-  require weights.size == @size()
-
-  var totals: List<i128> = [0]
-  for at, weight in weights { totals.push(totals[at] + weight) }
-
+pub fn Sequence.divide_evenly(self, weigh: fn(Run) -> i128, fits: fn(Run) -> Bool) -> List<Run> {
   var runs = List<Run>(), waiting: List<Run> = [Run { from: 0, to: @size() }]
   while waiting.pop() is some(run) {
-    var needed = 0, from = run.from
+    var fullest = List<Run>(), from = run.from
     while from < run.to {
-      from = longest_run(from, run.to, fits).to
-      needed += 1
+      longest = longest_run(from, run.to, fits)
+      fullest.push(longest)
+      from = longest.to
     }
 
-    if needed == 1 { runs.push(run) }
-    if needed <= 1 { continue }
-    goal = totals[run.from] + (totals[run.to] - totals[run.from]) * (needed / 2) / needed
-    nearest = totals[run.from + 1..run.to].find_min_by(total => max(total - goal, goal - total))
-    gap = run.from + 1 + (nearest else panic("it has two entries"))
+    if fullest.size == 1 { runs.push(run) }
+    if fullest.size <= 1 { continue }
+    gap = middle_of(fullest, weigh).clamp(run.from + 1, run.to - 1)
     waiting.push(Run { from: gap, to: run.to })
     waiting.push(Run { from: run.from, to: gap })
   }
 
   runs
+}
+
+// The gap where the first half of these neighboring runs would end, if they all weighed the same.
+fn middle_of(runs: [Run], weigh: fn(Run) -> i128) -> Size {
+  require not runs.is_empty()
+
+  weights = runs.map(run => weigh(run))
+  var at = 0, goal = weights.sum() / runs.size * (runs.size / 2)
+  while at < runs.size - 1 and goal > weights[at] {
+    goal -= weights[at]
+    at += 1
+  }
+
+  Run { from, to } = runs[at]
+  under = longest_run(from, to, run => weigh(run) <= goal).to
+  [from, under, min(under + 1, to)].min_by(gap => {
+    weight = if gap == from { 0 } else { weigh(Run { from, to: gap }) }
+    (weight - goal).abs()
+  }) else panic("there are three")
 }
 
 // The run doubles until it's too long, so that no candidate is much larger than a piece.

@@ -56,3 +56,18 @@ test "runs are mostly full, and an insertion changes few of them" {
 
   expect changed <= 10 * 4
 }
+
+// Each run weighs 100 more than its letters, and a dot weighs nothing.
+fn weight_of(text: Str) -> Int { 100 + text.size - text.count(".") }
+
+test "an even division goes by what the runs weigh, and not by their bytes" {
+  var sequence = Sequence()
+  for entry in List.filled(50, ".") + List.filled(each(12, 24), "x") { sequence.push(entry) }
+  runs = sequence.divide_evenly(
+    run => weight_of(sequence.text_of(run)),
+    run => weight_of(sequence.text_of(run)) <= 110,
+  )
+
+  weights = runs.map(run => weight_of(sequence.text_of(run)))
+  expect weights == if sequence.size() == 62 { List.filled(2, 106) } else { List.filled(3, 108) }
+}

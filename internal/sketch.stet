@@ -48,9 +48,9 @@ pub data Stretch { count: Size, from: Text?, contents: Contents }
 pub type Contents =
   | items(List<Item>)
   | closed(Id, List<Span>)
-  // A whole list, or a range that has been fetched from a body of this size. It has at least one
+  // A whole list or a range, with the body that it was fetched from, if any. It has at least one
   // stretch.
-  | opened(inner: List<StretchRef>, stored_size: Size)
+  | opened(inner: List<StretchRef>, stored: Text?)
 
 // In a list, the name is empty.
 pub data Item { name: Text, value: Ref }
@@ -146,7 +146,7 @@ pub fn Sketch.open<E>(edit self, hidden: Hidden, fetch: fn(Id) -> Text? fails E)
       var source = @source(id, spans)
       entries = @reader.open_range(Range { id, count, from, slots: [] }, fetch)
       @stretches[at].contents =
-        :opened(@load_entries(entries, from, edit source), format.encode(:list(entries)).size)
+        :opened(@load_entries(entries, from, edit source), format.encode(:list(entries)))
       source.finish()
     }
   }
@@ -291,7 +291,7 @@ fn Sketch.add_items(edit self, items: [Item], from: Text?) -> List<StretchRef> {
 
 fn Sketch.add_top(edit self, take inner: List<StretchRef>) -> StretchRef fails ReadError {
   count = Size.of(inner.sum(at => i128(@stretches[at].count))) else fail :malformed
-  @add_stretch(Stretch { count, from: none, contents: :opened(inner, 0) })
+  @add_stretch(Stretch { count, from: none, contents: :opened(inner, none) })
 }
 
 // Gives each item or member of a plain value a part of its own.
@@ -301,7 +301,7 @@ pub fn Sketch.take_apart(edit self, at: Ref) {
     :plain(:list(values)) => {
       var items = List<Item>()
       for value in take values { items.push(Item { name: "", value: @add(:plain(value)) }) }
-      contents = Contents.opened(@add_items(items, none), 0)
+      contents = Contents.opened(@add_items(items, none), none)
       @parts[at] = :list(@add_stretch(Stretch { count: items.size, from: none, contents }))
     }
     :plain(:object(fields)) => {

@@ -123,7 +123,7 @@ pub fn Sketch.forget_lone_item<E>(edit self, list: Ref, index: Size, fetch: fn(I
     if @stretches[at].contents is :items(_) { return }
     if @stretches[at].count == 1 {
       inner = @add_items([Item { name: "", value: @add(:plain(:null)) }], none)
-      @stretches[at].contents = :opened(inner, json.max_size)
+      @stretches[at].contents = :opened(inner, none)
       return
     }
 
