@@ -18,9 +18,9 @@ fn line(number: Int) -> Tree {
   ])
 }
 
-fn lines(count: Size) -> List<Tree> { List.filled_by(count, number => line(number)) }
+pub fn lines(count: Size) -> List<Tree> { List.filled_by(count, number => line(number)) }
 
-fn order(take items: List<Tree>) -> Tree {
+pub fn order(take items: List<Tree>) -> Tree {
   json.from_members([
     ("status", :text("open")),
     ("currency", :text("EUR")),
