@@ -57,7 +57,75 @@ fn try_removals() {
   check(piece_at(store, "/lines/0/sku") == "[\"S15000\",{prices}]", "the removals parted them")
 }
 
+const count = 2000
+
+fn digit(at: Int) -> Tree { json.from_int(at % 10) }
+
+fn cell(at: Int) -> Tree { json.from_members([("a", digit(at)), ("b", digit(at / 10))]) }
+
+fn row(at: Int, cells: Size) -> Tree {
+  json.from_members([("id", digit(at)), ("cells", :list(List.filled_by(cells, n => cell(at + n))))])
+}
+
+// The first two rows are long, and so is the list of them all.
+fn grid() -> Tree {
+  rows = List.filled_by(count, at => row(at, if at < 2 { count } else { 2 }))
+  json.from_members([("head", digit(0)), ("rows", :list(rows))])
+}
+
+type Shifts = drop_rows | pass_rows | swap_long_rows | drop_cells | rotate_cells | in_each_row
+
+fn Shifts.edits(self, at: Int) -> List<Edit> {
+  match self {
+    :drop_rows => [:remove("/rows/0")]
+    :pass_rows => [:add("/rows/0", row(at, 2)), :remove("/rows/0")]
+    :swap_long_rows => [:move("/rows/1", "/rows/0")]
+    :drop_cells => [:remove("/rows/0/cells/0")]
+    :rotate_cells => [:move("/rows/0/cells/0", "/rows/0/cells/-")]
+    :in_each_row => [:move("/rows/{at}/cells/1", "/rows/{at}/cells/0")]
+  }
+}
+
+// Hints that name a row, a cell or both by position, and tie that to things near and far.
+fn hints_by_position() -> List<List<Text>> {
+  places: List<(Text, Text)> = [("/rows/0", "*"), ("/rows/*", "0"), ("/rows/0", "0")]
+  places.flat_map(((base, step)) => {
+    place = "{base}/cells/{step}"
+    hints: List<List<Text>> = [
+      [place],
+      ["{place}/a", "{place}/b"],
+      ["{place}/a", "{base}/id"],
+      ["{place}/a", "{base}/cells/*/b"],
+      ["{place}/a", "/rows/*/id"],
+      ["{place}/a", "/head"],
+    ]
+
+    hints
+  })
+}
+
+// A hint may have all of the record fetched and cut again, which takes about as long as a split.
+// Any work that's repeated for each edit takes hundreds of times that.
+fn try_any_position() {
+  record = grid()
+  plain = Store(record, Rules { limit })
+  for hint in hints_by_position() {
+    start = Clock.monotonic()
+    hinted = Store(record, Rules { limit, inseparable: [hint] })
+    split_time = Clock.monotonic() - start
+    for shifts in Shifts.all {
+      changes = List.filled_by(count - 1, at => shifts.edits(at)).flat_map(edits => edits)
+      var without = copy plain, under = copy hinted
+      allowed = (split_time + timed(edit without, changes)) * 10 + 200ms
+      time = timed(edit under, changes)
+      check(time < allowed, "{shifts} under {hint} took {time}, and not under {allowed}")
+      check(record_in(under) == record_in(without), "{shifts} under {hint} didn't read back")
+    }
+  }
+}
+
 fn main() {
+  try_any_position()
   try_albums("reordered photos", photos => :move("{photos}/2", "{photos}/0"), [3, 1, 2])
   try_albums("new photos", photos => :add("{photos}/0", json.from_int(7)), [7, 1, 2, 3])
   try_removals()
