@@ -14,6 +14,7 @@
 8. A version that an earlier copy of the package stored still reads back, whole or by path, and can be edited.
 9. After any number of edits, the pieces are about as full as a fresh split's by my own measure, a path needs about as few, and no removed value lingers in them.
 10. Whatever hints I give to an edit, the call fails or its version reads back as the edited record, whole and by path. A version's own hints are never refused as differing.
+11. A call's time follows what it fetches and edits, whatever positions my hints name.
 
 ## Other rules
 - Every hint is binding.

@@ -180,6 +180,7 @@ pub fn apply<E>(
   var record = Sketch(root), tied = Ties(rules)
   for position, change in changes { edits.apply(edit record, edit tied, change, position, fetch) }
   if changes.all(change => change.stays_put()) { return Edited { root, write: [] } }
+  tied.finish_shifts(edit record, fetch)
   if not record.is_shallow_enough(fetch) { fail Refusal.too_deep }
 
   order.update(edit record, fetch)

@@ -67,7 +67,7 @@ fn act<E>(
   }
 
   site = find(edit record, ties, steps, action, fetch) else fail invalid
-  crossings = site.untie(edit record, ties, fetch)
+  crossings = site.untie(edit record, edit ties, fetch)
   if not site.is_new and crossings.is_empty() and site.key is :index(index) {
     record.forget_lone_item(site.parent, index, fetch)
   }
@@ -83,8 +83,6 @@ fn act<E>(
     some(value) => record.set(target, value)
     none => record.remove(site.parent, site.key)
   }
-
-  ties.release_shifted(edit record, site.steps, site.shifted, fetch)
 }
 
 fn move<E>(
@@ -110,10 +108,9 @@ fn move<E>(
   to_steps = pointer.parse(to) catch _ { fail bad_destination }
   if to_steps.first_items(from_steps.size) == from_steps { fail bad_destination }
 
-  left = source.untie(edit record, ties, fetch)
+  left = source.untie(edit record, edit ties, fetch)
   moved = ties.depart(edit record, source.place(edit record, fetch), from_steps, left, fetch)
   record.remove(source.parent, source.key)
-  ties.release_shifted(edit record, source.steps, source.shifted, fetch)
 
   if to_steps.is_empty() {
     ties.arrive(edit record, moved, sketch.root, [], [], fetch)
@@ -123,10 +120,9 @@ fn move<E>(
   }
 
   site = find(edit record, ties, to_steps, :add, fetch) else fail bad_destination
-  crossings = site.untie(edit record, ties, fetch)
+  crossings = site.untie(edit record, edit ties, fetch)
   target = site.place(edit record, fetch)
   ties.arrive(edit record, moved, target, site.steps + [site.step], crossings, fetch)
-  ties.release_shifted(edit record, site.steps, site.shifted, fetch)
 
   // A member may have had a piece to itself, but items have to share theirs to keep them full.
   if site.key is :index(_) { record.open(:value(target), fetch) }
@@ -170,11 +166,11 @@ fn find<E>(
 fn Site.untie<E>(
   self,
   edit record: Sketch,
-  ties: Ties,
+  edit ties: Ties,
   fetch: fn(Id) -> Text? fails E,
 ) -> List<Crossing> fails E | ReadError {
   ties.release_around(edit record, @steps, fetch)
-  ties.release_shifted(edit record, @steps, @shifted, fetch)
+  if @shifted is some(shift) { ties.loosen(edit record, @steps, shift, fetch) }
   ties.crossings(edit record, @steps, @step)
 }
 

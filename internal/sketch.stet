@@ -131,7 +131,7 @@ fn Source.finish(self) fails ReadError {
 pub fn Sketch.open<E>(edit self, hidden: Hidden, fetch: fn(Id) -> Text? fails E)
     fails E | ReadError {
   match hidden {
-    :value(at) => match copy @parts[at] {
+    :value(at) => match @parts[at] {
       :link(id, spans) => {
         var source = @source(id, spans)
         @load(at, @reader.open(id, fetch).value, edit source)

@@ -7,7 +7,7 @@
 //   change to that piece changes every link to it.
 // - If it's a slot, so are the rest. They can stay hidden, and new values join that group.
 
-part ties_moves
+part ties_moves, ties_shifts
 
 import json { Tree }
 import ./format { Label }
@@ -27,6 +27,8 @@ pub type Ties {
   // By kind and base, where an earlier edit has already found the tied values, and which of the
   // sketch's groups has them if they have slots.
   settled: Map<(Size, Ref), Size?> = Map(),
+  // The hints that a shift has left loose, by the value that has the instances which it touched.
+  loose: Map<Ref, Set<Inner>> = Map(),
 }
 
 pub fn Ties.new(rules: Rules) -> Ties fails InvalidPath {
@@ -61,19 +63,25 @@ fn Ties.named_group(self, record: Sketch, instance: Instance) -> Size? {
 }
 
 fn is_match(pattern: [Text], steps: [Text]) -> Bool {
-  pattern.size >= steps.size
-    and List.filled_by(steps.size, at => pattern[at] == "*" or pattern[at] == steps[at]).all(b => b)
+  if pattern.size < steps.size { return false }
+  for at, step in steps {
+    if pattern[at] != "*" and pattern[at] != step { return false }
+  }
+
+  true
 }
 
 // How a hint's patterns go on from the value at `steps`.
 fn next_steps(hint: Hint, steps: [Text]) -> List<Text> {
-  hint.rests.filter_map(rest => {
-    pattern = (copy hint.common) + rest
-    if is_match(pattern, steps) { pattern.get(steps.size) } else { none }
-  })
+  depth = min(hint.common.size, steps.size)
+  if not is_match(hint.common, steps[..depth]) { return [] }
+  if hint.common.get(steps.size) is some(step) { return [step] }
+  below = steps[depth..]
+  hint.rests.filter_map(rest => if is_match(rest, below) { rest.get(below.size) } else { none })
 }
 
-// The instances that may tie what's at `step` in the value at `steps` to something outside it.
+// The instances that may tie what's at `step` in the value at `steps` to something outside it,
+// apart from any that are loose.
 pub fn Ties.crossings(self, edit record: Sketch, steps: [Text], step: Str) -> List<Crossing> {
   trail = survey.trail(edit record, steps)
   parent = trail[steps.size]
@@ -83,6 +91,7 @@ pub fn Ties.crossings(self, edit record: Sketch, steps: [Text], step: Str) -> Li
     depth = hint.common.size
     base = try trail.get(depth)
     if base.holder is not none or not is_match(hint.common, steps[..depth]) { return none }
+    if @is_loose(hint, trail) { return none }
     below = all_steps[depth..]
     tails = hint.rests.filter(rest => is_match(rest, below)).map(rest => copy rest[below.size..])
     if tails.is_empty() { return none }
@@ -144,30 +153,15 @@ pub fn Ties.release_around<E>(
   @release(edit record, @release_one(edit record, holder, fetch), fetch)
 }
 
-// The indexes from..to of a list.
-pub data Shift { from: Size, to: Int }
-
-// Releases every value of the hints that name these items of the list at `steps` by position.
-pub fn Ties.release_shifted<E>(
-  self,
+// The hint's instances whose bases these steps lead to from a value.
+fn instances_in<E>(
   edit record: Sketch,
+  value: Place,
+  hint: Size,
   steps: [Text],
-  shifted: Shift?,
   fetch: fn(Id) -> Text? fails E,
-) fails E | ReadError {
-  shift = shifted else return
-  trail = survey.trail(edit record, steps)
-  var instances = List<Instance>()
-  for hint in @hints {
-    indexes = next_steps(hint, steps).filter_map(step => pointer.index(step))
-    if not indexes.any(index => shift.from <= index < shift.to) { continue }
-    depth = min(hint.common.size, steps.size)
-    for base in survey.find_all(edit record, trail[depth], [copy hint.common[depth..]], fetch) {
-      instances.push(Instance { hint: hint.position, base })
-    }
-  }
-
-  @release(edit record, instances, fetch)
+) -> List<Instance> fails E | ReadError {
+  survey.find_all(edit record, value, [copy steps], fetch).map(base => Instance { hint, base })
 }
 
 // Brings these instances' values into view and back to their own places, and then those of every

@@ -48,10 +48,15 @@ fn may_nest(take patterns: List<List<Text>>) -> Bool {
 // its twins too.
 data Inner { hint: Size, steps: List<Text> }
 
-fn Ties.inner(self, path: [Text]) -> Set<Inner> {
+fn Ties.inner_from(self, hint: Hint, depth: Size) -> Inner {
+  Inner { hint: @kinds[hint.position], steps: hint.common[depth..] }
+}
+
+// Those that apply inside the value at `path`. One that's loose in the values `around` it doesn't.
+fn Ties.inner(self, path: [Text], around: [Place]) -> Set<Inner> {
   Set.of(@hints.filter_map(hint => {
-    if not is_match(hint.common, path) { return none }
-    Inner { hint: @kinds[hint.position], steps: hint.common[path.size..] }
+    if not is_match(hint.common, path) or @is_loose(hint, around) { return none }
+    @inner_from(hint, path.size)
   }))
 }
 
@@ -81,9 +86,10 @@ pub fn Ties.depart<E>(
   fetch: fn(Id) -> Text? fails E,
 ) -> Departure fails E | ReadError {
   for crossing in crossings { @settle(edit record, crossing, at, false, fetch) }
-  around = survey.trail(edit record, path)[..path.size].map(place => place.at)
+  trail = survey.trail(edit record, path)
+  around = trail[..path.size].map(place => place.at)
   groups = around.flat_map(outer => record.groups_around(outer))
-  Departure { at, around, groups, crossings, inner: @inner(path) }
+  Departure { at, around, groups, crossings, inner: @inner(path, trail[..path.size]) }
 }
 
 // Puts a moved value in place of `target`, which is at `path`.
@@ -114,6 +120,9 @@ pub fn Ties.arrive<E>(
     if @settled.swap_remove((kind, moved.at)) is some(group) { @settled[(kind, target)] = group }
   }
 
+  _ = @loose.swap_remove(target)
+  if @loose.swap_remove(moved.at) is some(inside) { @loose[target] = inside }
+
   // If it's now inside a tied value, all of it is.
   trail = survey.trail(edit record, path)
   if trail[..path.size].any(place => place.holder is not none) or @ties_around(path) {
@@ -124,15 +133,17 @@ pub fn Ties.arrive<E>(
   holders = survey.find_all(edit record, value, patterns, fetch)
     .flat_map(place => survey.holders(edit record, place, fetch))
 
-  // It keeps an outer group's slots only if that spares fetching them.
+  // It keeps an outer group's slots only if it's tied as before, or that spares fetching them.
+  is_tied_alike = kept == Set.of(crossings.map(crossing => crossing.demand()))
   for group in moved.groups {
     may_stay = trail[..path.size].any(place => record.groups_around(place.at).has(group))
-    if not (may_stay and record.hides_slots(group, target)) {
+    if not (may_stay and (is_tied_alike or record.hides_slots(group, target))) {
       record.release_slots(group, target, fetch)
     }
   }
 
-  var instances = @changed_inside(edit record, value, moved.inner, @inner(path), fetch)
+  inner = @inner(path, trail[..path.size])
+  var instances = @changed_inside(edit record, value, moved.inner, inner, fetch)
   for holder in holders { instances.append(@release_one(edit record, holder, fetch)) }
   @release(edit record, instances, fetch)
 }
@@ -156,8 +167,7 @@ fn Ties.changed_inside<E>(
   fetch: fn(Id) -> Text? fails E,
 ) -> List<Instance> fails E | ReadError {
   lost = before.difference(after).keys().filter(inner => not is_of_one_value(@hints[inner.hint]))
-  (lost + after.difference(before).keys()).flat_map(inner => {
-    bases = survey.find_all(edit record, value, [inner.steps], fetch)
-    bases.map(base => Instance { hint: inner.hint, base })
-  })
+  (lost + after.difference(before).keys()).flat_map(
+    inner => instances_in(edit record, value, inner.hint, inner.steps, fetch)
+  )
 }

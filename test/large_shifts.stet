@@ -64,13 +64,14 @@ fn digit(at: Int) -> Tree { json.from_int(at % 10) }
 fn cell(at: Int) -> Tree { json.from_members([("a", digit(at)), ("b", digit(at / 10))]) }
 
 fn row(at: Int, cells: Size) -> Tree {
-  json.from_members([("id", digit(at)), ("cells", :list(List.filled_by(cells, n => cell(at + n))))])
+  list = List.filled_by(cells, number => cell(at + number))
+  json.from_members([("id", digit(at)), ("tag", digit(0)), ("cells", :list(list))])
 }
 
 // The first two rows are long, and so is the list of them all.
 fn grid() -> Tree {
   rows = List.filled_by(count, at => row(at, if at < 2 { count } else { 2 }))
-  json.from_members([("head", digit(0)), ("rows", :list(rows))])
+  json.from_members([("head", digit(0)), ("unit", digit(0)), ("rows", :list(rows))])
 }
 
 type Shifts = drop_rows | pass_rows | swap_long_rows | drop_cells | rotate_cells | in_each_row
@@ -79,7 +80,7 @@ fn Shifts.edits(self, at: Int) -> List<Edit> {
   match self {
     :drop_rows => [:remove("/rows/0")]
     :pass_rows => [:add("/rows/0", row(at, 2)), :remove("/rows/0")]
-    :swap_long_rows => [:move("/rows/1", "/rows/0")]
+    :swap_long_rows => List.filled(5, Edit.move("/rows/1", "/rows/0"))
     :drop_cells => [:remove("/rows/0/cells/0")]
     :rotate_cells => [:move("/rows/0/cells/0", "/rows/0/cells/-")]
     :in_each_row => [:move("/rows/{at}/cells/1", "/rows/{at}/cells/0")]
@@ -108,10 +109,13 @@ fn hints_by_position() -> List<List<Text>> {
 // Any work that's repeated for each edit takes hundreds of times that.
 fn try_any_position() {
   record = grid()
-  plain = Store(record, Rules { limit })
+
+  // The rows are in a group already, which a move has to look after as well.
+  tags: List<Text> = ["/unit", "/rows/*/tag"]
+  plain = Store(record, Rules { limit, inseparable: [tags] })
   for hint in hints_by_position() {
     start = Clock.monotonic()
-    hinted = Store(record, Rules { limit, inseparable: [hint] })
+    hinted = Store(record, Rules { limit, inseparable: [copy tags, hint] })
     split_time = Clock.monotonic() - start
     for shifts in Shifts.all {
       changes = List.filled_by(count - 1, at => shifts.edits(at)).flat_map(edits => edits)

@@ -87,12 +87,35 @@ fn shallow_move_for(record: Tree, edit maker: Maker) -> Edit {
   :move(from, if depth == 1 { parent_of(to) } else { to })
 }
 
-pub type Mix = no_moves | moves | shallow_moves
+// Removes, copies or moves one of the first few items or members of a value. It goes to one of the
+// first few places in a value that's as deep, which is often the same one.
+fn shift_for(record: Tree, edit maker: Maker) -> Edit {
+  spots = Spot { path: "", value: record }.all_within()
+    .filter(spot => ["/0", "/1", "/2", "/3"].any(step => spot.path.ends_with(step)))
+  depths = Set.of(spots.map(spot => spot.path.count("/"))).keys()
+  depth = maker.rng.choice(depths) else return :remove("/0")
+  level = spots.filter(spot => spot.path.count("/") == depth)
+  from = level[maker.rng.below(level.size)]
+  other = if maker.rng.below(2) == 0 { from } else { level[maker.rng.below(level.size)] }
+  parent = parent_of(other.path)
+  to = parent + ["/0", "/0", "/1", "/2", "/-"][maker.rng.below(5)]
+  change: Edit = match maker.rng.below(6) {
+    0 => :remove(from.path)
+    1 if from.value.json().size < 1000 => :add(to, from.value)
+    else => :move(from.path, to)
+  }
+
+  if edited(record, change) is none { :add("{parent}/0", maker.value(0)) } else { change }
+}
+
+pub type Mix = no_moves | moves | shallow_moves | shifts
 
 pub fn next_edit(record: Tree, hints: [List<Text>], edit maker: Maker, mix: Mix) -> Edit {
   match mix {
     :shallow_moves if maker.rng.below(2) == 0 => shallow_move_for(record, edit maker)
-    :moves | :shallow_moves if maker.rng.below(3) > 0 => move_for(record, hints, edit maker)
+    :shifts if maker.rng.below(4) > 0 => shift_for(record, edit maker)
+    :moves | :shallow_moves | :shifts if maker.rng.below(3) > 0 =>
+      move_for(record, hints, edit maker)
     else => edit_for(record, hints, edit maker)
   }
 }
@@ -105,7 +128,7 @@ pub fn try_call(
   mix: Mix = :no_moves,
 ) {
   var changes = List<Edit>(), record = copy store.record
-  has_several = mix == :shallow_moves or maker.rng.below(3) == 0
+  has_several = mix is :shallow_moves | :shifts or maker.rng.below(3) == 0
   for position in 0..if has_several { 1 + maker.rng.below(6) } else { 1 } {
     changes.push(next_edit(record, store.rules.inseparable, edit maker, mix))
     record = edited(record, changes[position]) else {

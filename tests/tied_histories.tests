@@ -117,6 +117,19 @@ test "so do moves of whole groups, with edits to them on the way" (seed: u64, li
   for _ in 0..5 { try_call(edit store, edit maker, mix: :shallow_moves) }
 }
 
+test "so do calls that shift items again and again, and move them between lists" (
+  seed: u64,
+  limit: Limit,
+  has_several: Bool,
+) {
+  set_time_limit(120s)
+  var maker = Maker(seed)
+  record = if has_several { maker.ledgers() } else { maker.ledger() }
+  inseparable = if has_several { maker.ledger_hints() } else { maker.hints() }
+  var store = Store(record, Rules { limit, inseparable }) catch _ { return }
+  for _ in 0..5 { try_call(edit store, edit maker, mix: :shifts) }
+}
+
 type Shape = any_record | ledger | ledgers
 
 fn Shape.record(self, edit maker: Maker) -> Tree {
