@@ -22,6 +22,7 @@ const roots: List<(Text, Id)> = [
   ("wide-objects", "2c7393f786ca8e41061fc69a38362f86b9f9e11e780446c741a56c5a60b3c076"),
   ("slots-in-lists", "6fdca3fbbbabb56396aa351cd908dfa69c233405054a3de6a36c941aac696476"),
   ("slots-in-wide-object", "2f40943ce51e32ea78bea6264f9dee29e7fc25031a91dd767a17902f10226496"),
+  ("stamped", "64e19fd0c98f444b82931b20a74b2d4ab87edd5ca344b67340db9f816b50efac"),
 ]
 
 fn file(name: Str) -> Text {
@@ -86,6 +87,7 @@ test "the stored versions have every part of the format" {
     "$link",
     "item",
     "$groups",
+    "hints",
     "$slot",
     "slots",
     "$range",
@@ -121,6 +123,7 @@ fn rules_of(name: Str) -> Rules {
       limit: 500,
       inseparable: [["/lines/*/price", "/currency"], ["/lines/*/parts", "/$unit"]],
     }
+    "stamped" => Rules { limit: 500, inseparable: [["/currency", "/lines/*/price"], [`/"é~1`]] }
     else => Rules { limit: 400 }
   }
 }
