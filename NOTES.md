@@ -1,7 +1,7 @@
 # Notes
 
 ## Open questions about the spec
-- Should a move to a deeper path be cheap too? A link doesn't say how deep its value is, so today that move fetches the value, to hold the record to 256 levels. Avoiding it would take a new format, and wouldn't help the versions that are already stored.
+- Is it enough that pieces are full, or should they also be as few as a fresh split's? Under a compressing measure, edits can make neighbors repeat each other. Giving 6,000 tokens one of 60 values leaves 78 pieces that are 59% full, where a fresh split has 14 that are 82% full. Today that's accepted, since finding it would have most edits fetch two more pieces.
 
 ## Rules that must always hold
 1. Every piece fits the limit by my own measure, links included.
@@ -17,6 +17,7 @@
 11. A call's time follows what it fetches and edits, whatever positions my hints name.
 
 ## Other rules
+- Rules 3, 7 and 9 hold for edits that are given the version's own rules.
 - Every hint is binding.
 - A long string or a wide object may be cut, unless a hint keeps it whole.
 - A piece is from the wrong version if it isn't the one that the given root id leads to. Keeping the current root id is the caller's job, and an old root id reads the old version.
@@ -34,7 +35,7 @@
 - Whatever the limit, a body is under 1 GiB, which is the most that the JSON parser reads.
 - Reading a path checks only the pieces that it needs, so damage elsewhere doesn't stop it.
 - A root id is trusted. Forged pieces under a forged root fail as `malformed` or read as some record, which may be far larger than they are.
-- Hints are the same only if they're the same paths in the same order. A call that fetches nothing isn't refused for its hints, and after a swap of the whole record, the version's own hints are that call's.
+- Hints are the same only if they're the same paths in the same order, so even an added `[]` is a difference. A call that fetches nothing isn't refused for its hints.
 - Edits apply in order, and all or nothing. The first that can't apply is the one that's named, and positions count from 0.
 - Only the final record of a list of edits is held to the limit, the depth and the hints.
 - An edit is refused only where a split would be, but may be accepted where one wouldn't: at a limit with barely room for links, or when a measure finds a group over the limit only in the order of its hints. A measure that finds a part larger than the whole may also refuse an edit that a split would accept.

@@ -83,17 +83,29 @@ fn clear(edit store: Map<Id, Text>, keep: [Id]) {
 
 Edits apply in order, and all or nothing. At the path `""`, replace and add swap the whole record, and so does a move to there. One that's malformed or can't apply fails with `InvalidEdit`, which has its `position`, counting from 0, and its `path`. For a move, that's the source if it's malformed or has no value, and otherwise the destination. A missing or damaged piece fails as in a read, and the final record is refused as in a split. The old version stays readable until you clear it.
 
-**Give `apply` the rules that the version was made with. Changing them takes a whole split:** `reassemble`, and then `split`. A stored version doesn't show its rules, so `apply` can't tell if they differ. Another limit or a new hint wouldn't reach the pieces that it doesn't fetch, and putting another hint in an old one's position can give a version that doesn't read back. So can a move with a hint left out.
+**Give `apply` the rules that the version was made with. Changing them takes a whole split:** `reassemble`, and then `split`. A stored version doesn't show its limit or its measure, so keeping those the same is your job. It does show its hints, as below.
 
 An edit fetches and writes the pieces that lead to its path. Marking an 8 MB order of 171 pieces as paid takes one of each, and changing one of its lines takes two, and about a millisecond. It fetches more in these cases:
-- A range that overflows, or shrinks to half a piece, is pooled with its two neighbors.
+- A range that overflows, or shrinks to half a piece by your measure, is pooled with its two neighbors. If the measure counts in units of over a quarter of the limit, a change that it can't see counts as shrinking.
 - Adding or removing a name in a wide object fetches its list of names, if it has one.
 - Touching a value that has a slot fetches its group's piece. Touching one that has a link fetches the other values' places.
 - A hint with a wildcard may have to be searched for, through all that the wildcard covers. That happens for the first value that it ties, and for the first edit to a group that has links, such as one of only two values or one that an earlier copy stored.
 - Shifting an item that a hint names by position fetches the places of all that hint's values, and of those grouped with them. So does joining two groups, or outgrowing a group's piece.
 - If a tight limit has no room for the links where they are, it fetches the whole record and splits it.
 
-The pieces aren't those of a fresh split, so a later `split` may rewrite many of them. Ranges stay about half full or more. A large member that has a piece to itself keeps it until an edit goes into it, even if there's room again beside the others.
+The pieces aren't those of a fresh split, so a later `split` may rewrite many of them. Ranges stay about half full or more by your measure. Two that are each over half full stay apart, even if they repeat each other so closely that they'd compress into one. A large member that has a piece to itself keeps it until an edit goes into it, even if there's room again beside the others.
+
+A call's time follows what it fetches and edits, whatever positions the hints name. Reordering the photos of 20,000 albums under `["/cover", "/albums/*/photos/0"]` takes 0.4 s. Each edit is compared with each hint, so 15,000 edits under 1,000 hints take 1 to 2 s.
+
+### If the hints differ
+Whatever hints you give, the call fails or its version reads back as the edited record.
+
+A split with hints puts a stamp of them in its root, which takes 63 bytes, or a piece of its own if the root is full. Edits carry it on. Given any other hints, or the same ones in another order, `apply` fails with `Refusal.hints_differ`. A call that starts by swapping the whole record fetches nothing, so it isn't refused, and its version has that call's hints.
+
+**A version without a stamp can't show that the hints differ,** so the call goes ahead. The record still reads back, but inseparable values may be parted, or a removed one may linger, until you split it again. There's no stamp if:
+- An earlier copy of the package split or edited it. Editing doesn't add one. **To get the protection, `reassemble` it, `split` it with its hints and save that.**
+- It was split without hints.
+- The limit has had no room for one, which takes a limit under 139 bytes.
 
 ### What a move costs
 A move ordinarily costs about as much as a remove and a small add, since the value keeps its pieces. Renaming the lines of that 8 MB order fetches one piece and writes one, and so does moving the order from `/open/o1` to `/closed/o1`. Moving a line to the front takes three of each. Damage in a piece that it doesn't fetch goes unnoticed until that's read.
@@ -113,7 +125,7 @@ A hint that applies alike at both ends, such as `["/*/*/currency", "/*/*/lines/*
 - Two records with a part in common get the same id for it. That's why the keys above start with the record's own: otherwise deleting one record's old pieces could break another.
 - Let one writer at a time save, edit or clear a record, since clearing doesn't know of a version that's still being written. To keep older versions, clear by `unneeded`, and not by `changes_from`.
 - A reader that's still on the old root gets `missing` once its pieces are deleted, and should start again from the new root.
-- Update readers before writers. A copy of the package that doesn't know slots or abridged orders (both below) reports them as `malformed`.
+- Update readers before writers. A copy of the package that doesn't know slots or abridged orders (both below) reports them as `malformed`. One that doesn't know stamps reads past them, but may misread a version that has been edited under other hints.
 - A newer copy of the package may cut a record in other places. It reads what's stored, but its first save may rewrite all of it.
 - A link takes about 100 bytes, so a limit under about 300 may be refused. A record may be 256 levels deep.
 
@@ -151,6 +163,8 @@ It isn't proved that the cutter always passes these checks, or that nothing else
 - An edit rewrites few, with or without hints. That's an average and not a guarantee.
 - An edited version reads back as the edited record, with inseparable values together and no removed value left. Unlike `split`, `apply` doesn't check this as it runs. It's tested against plain edits to the whole record, in which a move is a remove and an add, over generated series of calls.
 - `apply` names the right edit and path, refuses a move that makes the record too deep, reports a missing or damaged piece, and under ordinary measures refuses a record only if a split would too. It fetches no piece twice, and writes none that it fetched.
-- An edit to a stored version fetches and writes few pieces, as an ordinary move does, and many edits leave them about as full and paths about as short.
+- Under any hints, an edit is refused or reads back. It's refused for its hints just when they differ from a stamp's.
+- An edit to a stored version fetches and writes few pieces, as an ordinary move does, and many edits leave them about as full and paths about as short, under measures of bytes, characters and compressed size. slow/masks.stet, which takes minutes and is run by hand, tries that with 20,000 calls.
+- A call that shifts many items takes about as long under a hint that names a position as without it.
 - `unneeded` lists every stored id that no kept version needs, once and in order.
-- What an earlier copy stored still reads back, and can be edited. tests/ keeps six stored versions, which between them have every part of the format.
+- What an earlier copy stored still reads back, and can be edited. tests/ keeps seven stored versions, which between them have every part of the format.
