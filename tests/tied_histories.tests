@@ -151,7 +151,14 @@ fn Shape.hints(self, record: Tree, edit maker: Maker) -> List<List<Text>> {
 // Makes a series of calls, each with the split's own hints or with any mix of those and others.
 fn try_any_hints(edit store: Store, edit maker: Maker, shape: Shape, take is_stamped: Bool) {
   var own = copy store.rules.inseparable
-  mix: Mix = if shape == :ledgers { :shallow_moves } else { :moves }
+  mix: Mix = if maker.rng.below(3) == 0 {
+    :shifts
+  } else if shape == :ledgers {
+    :shallow_moves
+  } else {
+    :moves
+  }
+
   for _ in 0..8 {
     var hints = own + shape.hints(store.record, edit maker)
     if maker.rng.below(2) == 0 { maker.rng.shuffle(edit hints) }
